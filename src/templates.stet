@@ -1,0 +1,69 @@
+// Reads an agency's template, which has a line for each zone and each channel:
+//
+//     zone Interop
+//       shared IOP 1
+//       channel Fire Staging
+import unicode
+import ./channels { Channel, positions_per_zone }
+
+// The channels are in the order that they were written in.
+pub type Template { pub readonly channels: List<Channel> }
+
+// Why a template can't be used, whatever the other agencies' templates say.
+pub type Flaw =
+  | unknown_line(line: Int)
+  | bad_name(line: Int)
+  | outside_zone(line: Int)
+  | repeated_zone(line: Int, name: Text)
+  | repeated_channel(line: Int, name: Text)
+  | crowded_zone(name: Text, count: Int)
+  | no_channels
+
+pub fn Flaw.message(self) -> Text {
+  match self {
+    :unknown_line(line) => "line {line}: expected zone, shared or channel, and then a name"
+    :bad_name(line) => "line {line}: the name is missing or has a control character"
+    :outside_zone(line) => "line {line}: a channel has to come after a zone line"
+    :repeated_zone(line, name) => "line {line}: zone \"{name}\" is already in the template"
+    :repeated_channel(line, name) => "line {line}: \"{name}\" is already in the template"
+    :crowded_zone(name, count) =>
+      "zone \"{name}\" has {count} channels, and the knob has {positions_per_zone} positions"
+    :no_channels => "the template has no channels"
+  }
+}
+
+type Keyword = zone | shared | channel
+
+pub fn parse(text: Str) -> Template {
+  var listed = List<Channel>(), zone_keys = Set<Text>(), channel_keys = Set<Text>()
+  var current_zone: Text? = none
+  for index, content in text.trim_prefix("\u{feff}").lines() {
+    line = index + 1
+    words = unicode.words(content)
+    if words.is_empty() or words[0].starts_with("#") { continue }
+    keyword = Keyword.from_name(words[0].lower_ascii()) else fail Flaw.unknown_line(line)
+    name = words[1..].join(" ")
+    if not channels.is_valid_name(name) { fail Flaw.bad_name(line) }
+
+    match keyword {
+      :zone => {
+        if not zone_keys.add(channels.key_of(name)) { fail Flaw.repeated_zone(line, name) }
+        current_zone = name
+      }
+      :shared | :channel => {
+        zone = current_zone else fail Flaw.outside_zone(line)
+        channel = Channel(name, zone, is_shared: keyword == :shared)
+        if not channel_keys.add(channel.key) { fail Flaw.repeated_channel(line, name) }
+        listed.push(channel)
+      }
+    }
+  }
+
+  // An empty file is more likely a save that failed than an agency that wants blank radios.
+  if listed.is_empty() { fail Flaw.no_channels }
+  for zone, members in listed.group_by(channel => channel.zone) {
+    if members.size > positions_per_zone { fail Flaw.crowded_zone(zone, members.size) }
+  }
+
+  Template { channels: listed }
+}

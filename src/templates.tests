@@ -1,0 +1,38 @@
+fn zone_of(count: Size) -> Text {
+  "zone A\n" + List.filled_by(count, number => "channel {number}\n").join("")
+}
+
+test "channels are read in order, each with its zone" {
+  text =
+    "# Fire\nzone Interop\n  shared IOP 1\n\n  channel Staging #2\nzone Main\n  channel Dispatch"
+  expect parse(text).channels == [
+    Channel("IOP 1", "Interop", true),
+    Channel("Staging #2", "Interop", false),
+    Channel("Dispatch", "Main", false),
+  ]
+}
+
+test "a file from a Windows editor, with tabs and capitals, reads the same" {
+  expect parse("\u{feff}ZONE\tMutual  Aid \r\n\tShared IOP\t1\r\n").channels
+    == [Channel("IOP 1", "Mutual Aid", true)]
+}
+
+test "a zone holds sixteen channels and no more" {
+  expect parse(zone_of(16)).channels.size == 16
+  expect parse(zone_of(17)) fails Flaw.crowded_zone("A", 17)
+}
+
+expect parse("zone A\nchanel B") fails Flaw.unknown_line(2)
+expect parse("zone A\n\nshared") fails Flaw.bad_name(3)
+expect parse("zone A\u{0}") fails Flaw.bad_name(1)
+expect parse("channel B") fails Flaw.outside_zone(1)
+expect parse("zone A\nchannel B\nzone a") fails Flaw.repeated_zone(3, "a")
+expect parse("zone A\nchannel B\nzone C\nshared b") fails Flaw.repeated_channel(4, "b")
+expect parse(each("", "# nothing yet", "zone A")) fails Flaw.no_channels
+
+test "any text is either read or refused" (text: Text) {
+  _ = parse("zone A\nchannel {text}") catch flaw {
+    expect not flaw.message().is_empty()
+    return
+  }
+}
