@@ -20,6 +20,11 @@ pub fn Channel.new(name: Str, zone: Str, is_shared: Bool) -> Channel {
   Channel { name, key: key_of(name), zone, is_shared }
 }
 
+// Whether two agencies that list these couldn't have one place for a shared talkgroup.
+pub fn Channel.conflicts_with(self, other: Channel) -> Bool {
+  @key == other.key and (@is_shared != other.is_shared or (@is_shared and @zone != other.zone))
+}
+
 // Leaves out of a name what a reader would take no notice of: case, spacing and invisible marks.
 pub fn key_of(name: Str) -> Text {
   var visible = ""

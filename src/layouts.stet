@@ -80,6 +80,18 @@ pub County is Equal
 
 pub fn County.empty() -> County { County { layouts: Map() } }
 
+// Returns each shared talkgroup's position, by its key.
+pub fn County.shared_positions(self) -> Map<Text, Position> {
+  var positions = Map<Text, Position>()
+  for _, layout in @layouts {
+    for slot in layout.slots {
+      if slot.channel.is_shared { positions[slot.channel.key] = slot.position }
+    }
+  }
+
+  positions
+}
+
 // This agency's layout has a channel somewhere else than an earlier one does.
 pub data Mismatch { agency: Text, channel: Text }
 

@@ -1,0 +1,53 @@
+import ./samples { county_of, talkgroups, templates_of }
+
+// Accepts every template, and keeps the layouts of the agencies that have none.
+fn placed(agencies: [(Str, Str)], previous: [(Str, Str)] = []) -> Text {
+  parsed = templates_of(agencies)
+  positions = place(parsed, Set.of(parsed.keys()), county_of(previous))
+  positions.map((key, position) => "{key}={position}").sorted().join(" ")
+}
+
+test "a new talkgroup goes where the first template lists it" {
+  expect placed([("fire", "Z: x *A *B"), ("sheriff", "Z: *B *A *C")]) == "a=2 b=3 c=1"
+}
+
+test "a talkgroup stays put when its template is reordered or its zone is renamed" {
+  expect placed([("fire", each("Z: *B *A", "Y: *A *B"))], [("fire", "Z: *A=7 *B=1")]) == "a=7 b=1"
+}
+
+test "a zone can have more than sixteen talkgroups if no radio carries them all" {
+  _ = placed([("fire", "Z: {talkgroups(1, 16)}"), ("sheriff", "Z: {talkgroups(9, 24)}")])
+}
+
+test "three templates that each fit may not fit together" {
+  agencies: List<(Text, Text)> = [
+    ("ems", "Z: {talkgroups(1, 15)} *A"),
+    ("fire", "Z: {talkgroups(1, 15)} *B"),
+    ("sheriff", "Z: *A *B"),
+  ]
+
+  expect placed(agencies.map(pair => (pair.0[..], pair.1[..]))) fails Obstacle.no_positions(
+    "Z",
+    :impossible,
+  )
+}
+
+const apart: [(Str, Str)] = [("ems", "Z: *A=1 *C=2"), ("fire", "Z: *B=1"), ("parks", "Z: *B=1")]
+
+test "when one of two has to move, it's the one that fewer agencies carry" {
+  agencies = [("ems", "Z: *A *C"), ("fire", "Z: *B"), ("parks", "Z: *B"), ("sheriff", "Z: *A *B")]
+  expect placed(agencies, apart) == "a=3 b=1 c=2"
+}
+
+test "a talkgroup in a kept layout never moves" {
+  expect placed([("fire", "Z: *B"), ("parks", "Z: *B"), ("sheriff", "Z: *A *B")], apart)
+    == "a=1 b=3 c=2"
+  expect placed([("sheriff", "Z: *A *B")], apart) fails Obstacle.no_positions("Z", :impossible)
+}
+
+test "agencies have to agree on a talkgroup's zone, and on whether it's shared" {
+  other = each("Y: *A", "z: *A", "Z: A")
+  expect placed([("fire", "Z: *A"), ("sheriff", other)]) fails Obstacle.disagreement(_)
+  expect placed([("sheriff", other)], [("fire", "Z: *A=1")]) fails Obstacle.disagreement(_)
+  expect placed([("fire", "Z: A"), ("sheriff", "Y: A")]) == ""
+}
