@@ -1,0 +1,48 @@
+import ./samples { county_of, talkgroups, templates_of }
+
+fn refused(agencies: [(Str, Str)], previous: [(Str, Str)] = []) -> Text {
+  decide(templates_of(agencies), county_of(previous)).refusals.keys().sorted().join(" ")
+}
+
+const settled: [(Str, Str)] = [("ems", "Z: *A=1"), ("fire", "Z: *A=1"), ("sheriff", "Z: *A=1")]
+
+test "the edit is refused, even if most agencies have made it" {
+  expect refused([("ems", "Y: *A"), ("fire", "Z: *A"), ("sheriff", "Z: *A b")], settled) == "ems"
+  expect refused([("ems", "Y: *A"), ("fire", "Y: *A"), ("sheriff", "Z: *A")], settled) == "ems fire"
+}
+
+test "a zone is renamed once every agency has renamed it, whatever else is refused" {
+  renamed = [("ems", "Y: *A"), ("fire", "Y: *A"), ("sheriff", "Y: *A")]
+  expect refused(renamed, settled) == ""
+  expect refused(renamed + [("parks", "X: *A")], settled) == "parks"
+}
+
+test "a layout with no usable template holds its talkgroups in their zone" {
+  expect refused([("ems", "Y: *A"), ("fire", "Y: *A")], settled) == "ems fire"
+}
+
+test "among new agencies, the odd one out is refused, and a tie goes to the first name" {
+  expect refused([("ems", "Y: *A"), ("fire", "Z: *A"), ("sheriff", "Z: *A")]) == "ems"
+  expect refused([("fire", "Z: *A"), ("ems", "Y: *A")]) == "fire"
+}
+
+test "an agency that has a layout goes before a new one" {
+  expect refused([("ems", "Y: *B"), ("fire", "Z: *A *B")], [("fire", "Z: *A=1")]) == "ems"
+}
+
+test "a template that leaves no positions is refused, and the others aren't" {
+  ems = "Z: {talkgroups(1, 15)} *A"
+  fire = "Z: {talkgroups(1, 15)} *B"
+  expect refused([("ems", ems[..]), ("fire", fire[..]), ("sheriff", "Z: *A *B")]) == "sheriff"
+}
+
+test "a template is tried again once the layout in its way has been replaced" {
+  previous = [
+    ("ems", "Z: e=1"),
+    ("fire", "Z: *A=1"),
+    ("parks", "Z: *B=1 *C=2"),
+    ("roads", "Z: *C=2"),
+  ]
+  agencies = [("ems", "Z: *A *B"), ("fire", "Z: *A f"), ("parks", "Y: *C"), ("roads", "Z: *C")]
+  expect refused(agencies, previous) == "parks"
+}
