@@ -1,0 +1,96 @@
+import random
+import ./samples { county_of, layout_of, talkgroups, template_text, templates_of }
+
+test "an agency's own channels fill the positions around the shared ones" {
+  agencies = [("fire", "Z: a *X b *Y Main: c"), ("sheriff", "Z: *Y *X d e f"), ("roads", "Z: g h")]
+  expect plan(templates_of(agencies), County.empty()).county == county_of([
+    ("fire", "Z: a=1 *X=2 b=3 *Y=4 Main: c=1"),
+    ("sheriff", "Z: *Y=4 *X=2 d=1 e=3 f=5"),
+    ("roads", "Z: g=1 h=2"),
+  ])
+}
+
+test "a full zone is used to its last position" {
+  own = List.filled_by(15, number => "c{number}").join(" ")
+  made = plan(templates_of([("fire", "Z: {own} *X")]), county_of([("ems", "Z: *X=1")]))
+  expect made.county.layouts["fire"].slots.map(slot => slot.position)
+    == [2, 3, 4, 5, 6, 7, 8, 9, 10, 11, 12, 13, 14, 15, 16, 1]
+}
+
+test "a refused template keeps its layout, and the others still agree with it" {
+  previous = county_of([("fire", "Z: *X=5 a=1"), ("sheriff", "Z: *X=5")])
+  made = plan(templates_of([("fire", "Y: *X"), ("sheriff", "Z: *X b")]), previous)
+  expect made.refusals.keys() == ["fire"]
+  expect made.county == county_of([("fire", "Z: *X=5 a=1"), ("sheriff", "Z: *X=5 b=1")])
+}
+
+// Takes up to sixteen of twenty talkgroups, so that zones are often too tight. A few are listed in
+// the wrong zone, or as the agency's own.
+fn random_template(edit rng: random.Rng) -> Template {
+  var numbers = List.filled_by(20, number => number)
+  rng.shuffle(edit numbers)
+  shared_count = 1 + rng.below(16)
+  var short = "Z:"
+  for number in numbers[..shared_count] { short.add(" *T{number}") }
+  for number in shared_count..16 {
+    if rng.below(2) == 0 { short.add(" own{number}") }
+  }
+
+  short.add([" Y: *U", " Y: *U", " Y: own *U", " X: *U", " Y: U", ""][rng.below(6)])
+  templates.parse(template_text(short)) catch _ { panic("the template is well formed") }
+}
+
+// Whether the template could be laid out without moving any talkgroup that's in a layout.
+fn fits_as_things_are(template: Template, county: County) -> Bool {
+  var needed = Set<(Text, Position)>()
+  for channel in template.channels {
+    for _, layout in county.layouts {
+      slot = layout.slots.first_where(each => each.channel.key == channel.key) else continue
+      if not slot.channel.is_shared and not channel.is_shared { continue }
+      if slot.channel != channel or not needed.add((channel.zone, slot.position)) { return false }
+      break
+    }
+  }
+
+  true
+}
+
+test "the rules hold through any run of edits" (seed: u32) {
+  var rng = random.new(seed), current = Map<Text, Template>(), county = County.empty()
+  var fitted = Set<Text>()
+  for _ in 0..12 {
+    // An edit, or a template that stops being readable.
+    edited = "agency{rng.below(5)}"
+    fitted.swap_remove(edited)
+    if rng.below(5) == 0 {
+      _ = current.swap_remove(edited)
+    } else {
+      current[edited] = random_template(edit rng)
+    }
+
+    made = plan(current, county)
+    for agency, template in current {
+      if made.refusals.has(agency) {
+        expect not fitted.has(agency)
+        expect not fits_as_things_are(template, made.county)
+        expect made.county.layouts.get(agency) == county.layouts.get(agency)
+      } else {
+        expect made.county.layouts[agency].slots.map(slot => slot.channel) == template.channels
+      }
+    }
+
+    // Nothing moves to make room for a template that fits as things are.
+    if current.all((agency, template) => fitted.has(agency) or agency == edited)
+        and (current.get(edited) is not some(template) or fits_as_things_are(template, county)) {
+      positions = made.county.shared_positions()
+      for key, position in county.shared_positions() {
+        expect not positions.has(key) or positions[key] == position
+      }
+    }
+
+    // A rebuild with no edit changes nothing.
+    expect plan(current, made.county).county == made.county
+    fitted = Set.of(current.keys().filter(agency => not made.refusals.has(agency)))
+    county = made.county
+  }
+}
