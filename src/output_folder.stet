@@ -1,0 +1,120 @@
+// Keeps the layouts on disk, as layouts/AGENCY.csv. They're the program's only state.
+//
+// A talkgroup that moves has to move in every file at once. So the next set is written to a folder
+// of its own, which is then swapped with layouts/.
+import file_changes
+import file_details
+import io
+import ./layout_csv
+import ./layouts { County, Layout }
+
+// Holding one keeps every other rebuild out of the folder.
+pub type OutputFolder { top: Path, lock: io.Lock }
+
+// Waits for any other rebuild to end, and tidies up after one that was interrupted.
+pub fn OutputFolder.open(top: Path) -> OutputFolder {
+  io.make_folders(top)
+  folder = OutputFolder { top, lock: io.lock("{top}/") }
+
+  // An earlier run may have renamed a folder and not synced it. That has to last before the other
+  // set is removed.
+  io.sync(top)
+  if not io.exists(folder.current()) and io.exists(folder.set_aside()) {
+    io.rename(folder.set_aside(), folder.current())
+  }
+
+  io.make_folders(folder.current())
+  folder.clear_spares()
+  folder
+}
+
+fn OutputFolder.current(self) -> Path { "{@top}/layouts" }
+fn OutputFolder.staging(self) -> Path { "{@top}/.layouts-next" }
+fn OutputFolder.set_aside(self) -> Path { "{@top}/.layouts-old" }
+
+// Spreadsheets make files such as ~$fire.csv beside one that they have open.
+fn agency_of(file_name: Str) -> Str? {
+  if file_name.starts_with(".") or file_name.starts_with("~") { return none }
+  file_name.strip_suffix(".csv")
+}
+
+// Someone has changed a layout by hand. Guessing at what it held could move a talkgroup that's
+// still on that agency's radios.
+pub data DamagedLayout { agency: Text, reason: LogLine }
+
+pub DamagedLayout is Shown {
+  fn text(self) -> LogLine {
+    "the layout of {@agency} is damaged, so mend or remove it: {@reason}"
+  }
+}
+
+pub fn OutputFolder.load(self) -> County {
+  var found = Map<Text, Layout>()
+  folder = io.Folder.open_to_read(@current())
+  for name in folder.list_names() {
+    agency = agency_of(name) else continue
+    text = folder.read_text(name)
+    found[agency] = layout_csv.decode(text) catch damage {
+      fail DamagedLayout { agency, reason: "{damage}" }
+    }
+  }
+
+  County.of(found) catch mismatch {
+    reason: LogLine = "it disagrees with another layout about {mismatch.channel}"
+    fail DamagedLayout { agency: mismatch.agency, reason }
+  }
+}
+
+// Replaces `previous`, which `load` returned, with `next`. Returns the agencies whose layouts
+// changed. The others' files keep their bytes and their times, which show whose radios are stale.
+pub fn OutputFolder.publish(self, previous: County, next: County) -> List<Text> {
+  var changed = Map<Text, Text>()
+  for agency, layout in next.layouts {
+    text = layout_csv.encode(layout)
+    if previous.layouts.get(agency).map(layout_csv.encode) != text { changed[agency] = text }
+  }
+
+  if changed.is_empty() { return [] }
+
+  io.make_folders(@staging())
+  for agency, _ in next.layouts {
+    old_file: Path = "{@current()}/{agency}.csv"
+    new_file: Path = "{@staging()}/{agency}.csv"
+    if changed.get(agency) is some(text) {
+      file = io.create_new(new_file, replacing: old_file)
+      file.add(text)
+      file.sync()
+    } else {
+      file_details.copy_with_times(old_file, new_file)
+    }
+  }
+
+  io.sync(@staging())
+  if not io.swap(@staging(), @current()) {
+    // This disk can't swap, so layouts/ is missing for a moment. After a crash, `open` puts it
+    // back.
+    io.rename(@current(), @set_aside())
+    io.rename(@staging(), @current())
+  }
+
+  @clear_spares()
+  changed.keys()
+}
+
+// Removes the layouts that aren't current. Anything else that people left among them is moved back
+// to layouts/.
+fn OutputFolder.clear_spares(self) {
+  for spare in [@staging(), @set_aside()] {
+    if not io.exists(spare) { continue }
+    _ = file_changes.remove_temps(spare)
+    for name in io.list_names(spare) {
+      if agency_of(name) is none {
+        io.rename("{spare}/{name}", "{@current()}/{name}")
+      } else {
+        io.remove("{spare}/{name}", durable: false)
+      }
+    }
+
+    io.remove(spare)
+  }
+}

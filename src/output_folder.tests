@@ -1,0 +1,75 @@
+import clock { FakeRandom }
+import system { FakeDisk }
+import ./samples { county_of }
+
+with Fs, Disk, FileInfo, FileControl = FakeDisk.new(), Random = FakeRandom.new()
+
+fn before() -> County {
+  county_of([("ems", "Z: e=1"), ("fire", "Z: *X=1"), ("sheriff", "Z: *X=1")])
+}
+
+fn after() -> County {
+  county_of([("ems", "Z: e=1"), ("fire", "Z: *X=2"), ("sheriff", "Z: *X=2")])
+}
+
+fn loaded() -> County { OutputFolder.open("out").load() }
+
+fn save(next: County) -> List<Text> {
+  folder = OutputFolder.open("out")
+  folder.publish(folder.load(), next)
+}
+
+test "only the layouts that differ are written" {
+  Fs.supports_swaps = each(true, false)
+  expect save(before()) == ["ems", "fire", "sheriff"]
+  modified = io.stat("out/layouts/ems.csv")?.modified
+  Fs.time += 5_000_000_000
+  expect save(after()) == ["fire", "sheriff"]
+  expect save(after()) == []
+  expect loaded() == after() and io.list_names("out") == ["layouts"]
+  expect io.stat("out/layouts/ems.csv")?.modified == modified
+}
+
+test "other files among the layouts are kept" {
+  _ = save(before())
+  io.save("out/layouts/notes.txt", "mine")
+  io.save("out/layouts/~$fire.csv", "a spreadsheet's lock")
+  io.make_folders("out/layouts/.git")
+  _ = save(after())
+  expect io.list_names("out/layouts")
+    == [".git", "ems.csv", "fire.csv", "notes.txt", "sheriff.csv", "~$fire.csv"]
+}
+
+test "a layout that was damaged or changed by hand isn't guessed at" {
+  _ = save(before())
+  io.save("out/layouts/sheriff.csv", each("", "zone,position,channel,shared\nZ,9,X,yes\n"))
+  expect loaded() fails DamagedLayout { agency: "sheriff", .. }
+}
+
+test "whenever the power fails, the layouts are all old or all new" {
+  Fs.supports_swaps = each(true, false)
+  _ = save(before())
+  io.save("out/layouts/notes.txt", "mine")
+  cut = each(0..=50)
+  Disk.power_loss_after = cut
+  is_saved = {
+    _ = save(after())
+    true
+  } catch _ {
+    false
+  }
+
+  expect is_saved or cut < 50  // The cuts reach past the last change.
+  Disk.restart(each(0..6))
+  expect loaded() == after() or (loaded() == before() and not is_saved)
+  _ = save(after())
+  expect loaded() == after() and io.list_names("out") == ["layouts"]
+  expect io.list_names("out/layouts") == ["ems.csv", "fire.csv", "notes.txt", "sheriff.csv"]
+}
+
+test "a full disk leaves the old layouts" {
+  _ = save(before())
+  Fs.free_bytes = 60
+  expect save(after()) fails io.Error { reason: :full, .. }
+  expect loaded() == before()
+}
