@@ -1,0 +1,71 @@
+// Reads the folder of templates, in which AGENCY.txt is an agency's.
+import io
+import system
+import ./templates { Flaw, Template }
+
+// Why a template's file can't be used.
+pub type Problem = flawed(Flaw) | unreadable(system.FsError) | being_written
+
+pub fn Problem.message(self) -> Text {
+  match self {
+    :flawed(flaw) => flaw.message()
+    :unreadable(reason) => "the template can't be read: {reason}"
+    :being_written => "the template is still being written"
+  }
+}
+
+// Both maps are by agency.
+pub data Contents {
+  templates: Map<Text, Template> = Map(),
+  problems: Map<Text, Problem> = Map(),
+  other_files: List<Text> = [],
+}
+
+// Editors give their backups, locks and unfinished saves such names.
+pub fn is_temporary(name: Str) -> Bool {
+  name.starts_with(".") or name.starts_with("~") or name.starts_with("#") or name.ends_with("~")
+}
+
+pub fn agency_of(name: Str) -> Str? {
+  if is_temporary(name) { none } else { name.strip_suffix(".txt") }
+}
+
+// Fails only if the folder itself can't be read.
+pub fn read_all(path: Path) -> Contents {
+  folder = io.Folder.open_to_read(path)
+  var contents = Contents {}
+  for name in folder.list_names() {
+    if is_temporary(name) { continue }
+    agency = agency_of(name) else {
+      contents.other_files.push(name)
+      continue
+    }
+
+    contents.templates[agency] = read_template(folder, name) catch e {
+      contents.problems[agency] = match e {
+        Problem(problem) => problem
+        Flaw(flaw) => :flawed(flaw)
+        io.Error(failure) => :unreadable(failure.reason)
+      }
+
+      continue
+    }
+  }
+
+  contents
+}
+
+fn read_template(folder: io.Folder, name: Str) -> Template {
+  before = folder.stat(name) else fail Problem.unreadable(:missing)
+
+  // A pipe could block for ever, and the watch wouldn't see edits at the far end of a link.
+  if before.kind != :file { fail Problem.unreadable(:not_file) }
+  bytes = folder.read(name)
+
+  // The first half of a template is usually a valid template, with channels missing.
+  if folder.is_open_for_writing(name) == true or folder.stat(name) != before {
+    fail Problem.being_written
+  }
+
+  templates.parse(bytes.utf8() else fail Problem.unreadable(:not_utf8))
+}

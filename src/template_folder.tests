@@ -1,0 +1,53 @@
+import clock { FakeRandom }
+import file_details
+import system { FakeDisk }
+
+const valid = "zone A\nchannel B\n"
+
+fn disk_with_fire() -> FakeDisk {
+  var disk = FakeDisk.new()
+  disk.write_file("in/fire.txt", valid)
+  disk
+}
+
+with Fs, Disk, FileInfo, FileControl = disk_with_fire(), Random = FakeRandom.new()
+
+test "editors' files are passed over, and other files are listed" {
+  for name in [".fire.txt.swp", "fire.txt~", "~$fire.txt", "#fire.txt#", "ems.TXT", "old/ems.txt"] {
+    Fs.write_file("in/{name}", valid)
+  }
+
+  contents = read_all("in")
+  expect contents.templates.keys() == ["fire"] and contents.problems.is_empty()
+  expect contents.other_files == ["ems.TXT", "old"]
+}
+
+test "a file that can't be used is that agency's problem alone" {
+  Fs.write_file("in/binary.txt", [0xff])
+  Fs.write_file("in/empty.txt", "")
+  Fs.write_file("in/private.txt", valid)
+  file_details.chmod("in/private.txt", 0)
+  io.make_folders("in/folder.txt")
+  file_details.make_symlink("fire.txt", "in/link.txt")
+
+  contents = read_all("in")
+  expect contents.templates.keys() == ["fire"]
+  expect contents.problems == Map.of_pairs([
+    ("binary", Problem.unreadable(:not_utf8)),
+    ("empty", :flawed(:no_channels)),
+    ("folder", :unreadable(:not_file)),
+    ("link", :unreadable(:not_file)),
+    ("private", :unreadable(:denied)),
+  ])
+}
+
+test "a template isn't used until its writer has closed it" {
+  file = io.open_to_write("in/fire.txt")
+  expect read_all("in").problems.get("fire") == :being_written
+  file.close()
+  expect read_all("in").templates.has("fire")
+}
+
+test "a missing folder isn't taken for an empty one" {
+  expect read_all("elsewhere") fails io.Error { reason: :missing, .. }
+}
