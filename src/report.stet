@@ -1,0 +1,94 @@
+// The report that tells staff which templates can't fit, and why.
+import printf
+import unicode
+import ./channels { Channel }
+import ./layouts { County, Slot }
+import ./placement { Listing, Obstacle }
+import ./planner { Plan }
+import ./template_folder { Contents }
+
+// Returns the reason for each agency whose template wasn't used.
+pub fn unfittable(contents: Contents, plan: Plan) -> Map<Text, Text> {
+  claim every agency: Text {
+    result.has(agency) == (contents.problems.has(agency) or plan.refusals.has(agency))
+  }
+
+  var reasons = Map<Text, Text>()
+  for agency, problem in contents.problems { reasons[agency] = problem.message() }
+  for agency, obstacle in plan.refusals { reasons[agency] = explain(agency, obstacle) }
+  reasons
+}
+
+fn explain(agency: Str, obstacle: Obstacle) -> Text {
+  match obstacle {
+    :disagreement(listings) => explain_disagreement(agency, listings)
+    :no_positions(zone, :impossible) =>
+      "the shared talkgroups in zone \"{zone}\" can't all have positions common to every agency"
+    :no_positions(zone, :gave_up) => "the search for common positions in zone \"{zone}\" took too long, so take some talkgroups out"
+  }
+}
+
+fn explain_disagreement(agency: Str, listings: [Listing]) -> Text {
+  ours = listings.first_where(listing => listing.agency == agency)
+    else panic("the others agreed until this template was added")
+  opposed = listings.filter(listing => listing.channel.conflicts_with(ours.channel))
+  theirs = opposed.group_by(listing => describe(listing.channel)).map((description, group) => {
+    "{description} for {group.map(listing => listing.agency).sorted().join(", ")}"
+  })
+
+  "\"{ours.channel.name}\" is {describe(ours.channel)} here, but {theirs.join(", and ")}"
+}
+
+fn describe(channel: Channel) -> Text {
+  if channel.is_shared { "shared in zone \"{channel.zone}\"" } else { "an agency's own channel" }
+}
+
+pub fn write(contents: Contents, county: County, reasons: Map<Text, Text>) -> Text {
+  refused = reasons.map((agency, reason) => {
+    outcome = if county.layouts.has(agency) { "previous layout left in place" } else { "no layout" }
+    "{agency} ({outcome}): {reason}"
+  })
+
+  fitted = contents.templates.keys().filter(agency => not reasons.has(agency))
+  orphans = county.layouts.keys().filter(agency => {
+    not contents.templates.has(agency) and not contents.problems.has(agency)
+  })
+
+  "Templates: {fitted.size} fitted, {reasons.size} unfittable\n"
+    + section("Unfittable", refused.sorted())
+    + section("Fitted", fitted)
+    + section("Layouts with no template, left in place", orphans)
+    + section("Ignored, since a template's name ends in .txt", contents.other_files)
+    + section("Shared talkgroups", talkgroup_table(county))
+}
+
+fn section(title: Str, lines: [Text]) -> Text {
+  if lines.is_empty() { return "" }
+
+  // A file's name can have any character in it.
+  "\n{title}:\n" + lines.map(line => "  {printf.replace_control_chars(line)}\n").join("")
+}
+
+data Carried { slot: Slot, agencies: List<Text> = [] }
+
+// A misspelled talkgroup shows up here as one that only one agency carries.
+fn talkgroup_table(county: County) -> List<Text> {
+  var by_key = Map<Text, Carried>()
+  for agency in county.layouts.keys().sorted() {
+    for slot in county.layouts[agency].slots {
+      if not slot.channel.is_shared { continue }
+      by_key.get_or_insert(slot.channel.key, Carried { slot }).agencies.push(agency)
+    }
+  }
+
+  in_order = by_key.values().sorted_by(each => {
+    (each.slot.channel.zone[..], each.slot.position, each.slot.channel.key[..])
+  })
+
+  rows: List<List<Text>> = in_order.map(each => {
+    channel = each.slot.channel
+    [channel.zone, "{each.slot.position}", channel.name, each.agencies.join(", ")]
+  })
+
+  unicode.format_table(rows, [:left, :right]).lines().map(line => copy line)
+}

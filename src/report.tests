@@ -1,0 +1,46 @@
+import ./samples { county_of, talkgroups, templates_of }
+
+fn report_for(contents: Contents, previous: [(Str, Str)] = []) -> Text {
+  plan = planner.plan(contents.templates, county_of(previous))
+  write(contents, plan.county, unfittable(contents, plan))
+}
+
+expect report_for(Contents {}) == "Templates: 0 fitted, 0 unfittable\n"
+
+test "the report accounts for every template, layout and file" {
+  contents = Contents {
+    templates: templates_of([("ems", "Aid: *A"), ("fire", "Z: *B *A"), ("parks", "Z: B")]),
+    problems: Map.of_pairs([("sheriff", :flawed(:crowded_zone("Z", 17)))]),
+    other_files: ["two\nlines"],
+  }
+
+  previous = [("fire", "Z: *A=12 *B=1"), ("roads", "Z: r=1"), ("sheriff", "Z: *A=12")]
+  expect report_for(contents, previous) == """
+    Templates: 1 fitted, 3 unfittable
+
+    Unfittable:
+      ems (no layout): "A" is shared in zone "Aid" here, but shared in zone "Z" for fire, sheriff
+      parks (no layout): "B" is an agency's own channel here, but shared in zone "Z" for fire
+      sheriff (previous layout left in place): zone "Z" has 17 channels, and the knob has 16 positions
+
+    Fitted:
+      fire
+
+    Layouts with no template, left in place:
+      roads
+
+    Ignored, since a template's name ends in .txt:
+      two\u{fffd}lines
+
+    Shared talkgroups:
+      Z   1  B  fire
+      Z  12  A  fire, sheriff
+
+    """
+}
+
+test "a template that leaves no common positions is told which zone" {
+  contents = Contents { templates: templates_of([("ems", "Z: *A *B")]) }
+  expect report_for(contents, [("fire", "Z: *A=1"), ("roads", "Z: *B=1")])
+    .contains("ems (no layout): the shared talkgroups in zone \"Z\" can't all have positions")
+}
