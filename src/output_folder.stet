@@ -1,4 +1,5 @@
-// Keeps the layouts on disk, as layouts/AGENCY.csv. They're the program's only state.
+// Keeps the layouts on disk, as layouts/AGENCY.csv beside report.txt. They're the program's only
+// state.
 //
 // A talkgroup that moves has to move in every file at once. So the next set is written to a folder
 // of its own, which is then swapped with layouts/.
@@ -100,6 +101,8 @@ pub fn OutputFolder.publish(self, previous: County, next: County) -> List<Text> 
   @clear_spares()
   changed.keys()
 }
+
+pub fn OutputFolder.save_report(self, text: Str) { io.save("{@top}/report.txt", text) }
 
 // Removes the layouts that aren't current. Anything else that people left among them is moved back
 // to layouts/.

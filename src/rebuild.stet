@@ -1,0 +1,53 @@
+// One rebuild: reads the templates and the previous layouts, and writes the layouts and the report.
+import logging
+import ./output_folder { OutputFolder }
+import ./planner
+import ./report
+import ./template_folder
+
+pub data Folders { templates: Path, output: Path }
+
+pub type Outcome = all_fitted | some_unfittable | failed
+
+// Logs a failure as well as returning it.
+pub fn run(folders: Folders) -> Outcome {
+  output = OutputFolder.open(folders.output) catch e { return log_failure("{e}") }
+  update(folders.templates, output) catch e {
+    // Otherwise the report would go on saying that all is well.
+    output.save_report(
+      "The last rebuild failed, so the layouts may be out of date:\n  {e}\n"
+    ) catch unsaved {
+      logging.error("the report is out of date", [("reason", "{unsaved}")])
+    }
+
+    log_failure("{e}")
+  }
+}
+
+fn log_failure(reason: LogLine) -> Outcome {
+  logging.error("rebuild failed", [("reason", reason)])
+  :failed
+}
+
+// The templates are read under the output's lock, so an older reading can't replace a newer one.
+fn update(templates: Path, output: OutputFolder) -> Outcome {
+  previous = output.load()
+  contents = template_folder.read_all(templates)
+  plan = planner.plan(contents.templates, previous)
+  changed = output.publish(previous, plan.county)
+  for agency in changed { logging.info("layout written", [("agency", "{agency}")]) }
+
+  reasons = report.unfittable(contents, plan)
+  for agency, reason in reasons {
+    logging.warn("unfittable template", [("agency", "{agency}"), ("reason", "{reason}")])
+  }
+
+  output.save_report(report.write(contents, plan.county, reasons))
+  logging.log(:info, "rebuilt", numbers: [
+    ("layouts", plan.county.layouts.size),
+    ("changed", changed.size),
+    ("unfittable", reasons.size),
+  ])
+
+  if reasons.is_empty() { :all_fitted } else { :some_unfittable }
+}
