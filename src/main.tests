@@ -56,6 +56,20 @@ test "an unfittable template is reported and logged, and its layout still binds 
   })
 }
 
+test "each changed position is logged, and a shared talkgroup's as a warning" with scenarios {
+  with_county(() => {
+    _ = run_command(once)
+    save_template("fire", "Aid: *IOP1 Interop: *IOP2 Staging Rehab")
+    save_template("sheriff", "Aid: *IOP1 Interop: *IOP2 Car Patrol: Dispatch")
+    logged = run_command(once).stderr.lines().filter(line => line.contains("position changed"))
+    expect logged.map(line => line.cut_text(`"level":`).1 else "") == [
+      `"warn","msg":"position changed","agency":"fire","channel":"IOP1","from":"Interop/2","to":"Aid/2"}`,
+      `"info","msg":"position changed","agency":"fire","channel":"Rehab","from":"none","to":"Interop/2"}`,
+      `"warn","msg":"position changed","agency":"sheriff","channel":"IOP1","from":"Interop/2","to":"Aid/2"}`,
+    ]
+  })
+}
+
 test "an agency is retired by removing both its template and its layout" with scenarios {
   with_county(() => {
     _ = run_command(once)

@@ -1,5 +1,6 @@
 // One rebuild: reads the templates and the previous layouts, and writes the layouts and the report.
 import logging
+import ./moves { Move }
 import ./output_folder { OutputFolder }
 import ./planner
 import ./report
@@ -35,7 +36,12 @@ fn update(templates: Path, output: OutputFolder) -> Outcome {
   contents = template_folder.read_all(templates)
   plan = planner.plan(contents.templates, previous)
   changed = output.publish(previous, plan.county)
-  for agency in changed { logging.info("layout written", [("agency", "{agency}")]) }
+  for agency in changed {
+    logging.info("layout written", [("agency", "{agency}")])
+    if previous.layouts.get(agency) is some(before) {
+      for move in moves.between(before, plan.county.layouts[agency]) { log_move(agency, move) }
+    }
+  }
 
   reasons = report.unfittable(contents, plan)
   for agency, reason in reasons {
@@ -50,4 +56,16 @@ fn update(templates: Path, output: OutputFolder) -> Outcome {
   ])
 
   if reasons.is_empty() { :all_fitted } else { :some_unfittable }
+}
+
+// A shared talkgroup's move is a warning, since radios disagree until they've all been
+// reprogrammed.
+fn log_move(agency: Str, move: Move) {
+  is_urgent = move.channel.is_shared and move.from is not none and move.to is not none
+  logging.log(if is_urgent { :warn } else { :info }, "position changed", [
+    ("agency", "{agency}"),
+    ("channel", "{move.channel.name}"),
+    ("from", "{moves.describe(move.from)}"),
+    ("to", "{moves.describe(move.to)}"),
+  ])
 }
