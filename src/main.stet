@@ -1,15 +1,17 @@
-// zone-keeper TEMPLATES OUTPUT
+// zone-keeper [--once] TEMPLATES OUTPUT
 import cli
 import error
 import io
 import logging
 import ./rebuild { Folders }
+import ./watcher
 
 // Rebuilds agencies' radio layouts, so that each shared talkgroup has one knob position on all of
 // their radios.
 data Options {
   templates: cli.File,  // the folder of templates, each named AGENCY.txt
   output: cli.File,     // the folder for layouts/ and report.txt
+  once: Bool,           // rebuild once and exit, instead of watching
 }
 
 Options is cli.Cli { templates as "TEMPLATES", output as "OUTPUT" }
@@ -34,10 +36,10 @@ fn main() -> u8 {
   check_folders(folders) catch e { return io.report(2, "{program}: {e}") }
 
   with Log = logging.JsonLogger.new() {
-    match rebuild.run(folders) {
-      :all_fitted => 0
-      :some_unfittable => 1
-      :failed => 3
-    }
+    if options.once { return rebuild.run(folders).exit_code }
+
+    // A signal simply ends the program, which is safe at any point of a rebuild.
+    watcher.run(folders)
+    0
   }
 }

@@ -4,7 +4,7 @@ import server/scenarios {
 }
 import ./samples { template_text }
 
-const once = "in out"
+const once = "--once in out"
 
 fn with_county(scene: fn()) {
   scenarios.run(main, autostart: false, () => {
@@ -104,7 +104,7 @@ test "folders that are missing or overlap are refused" with scenarios {
 test "two rebuilds at once act as if one ran after the other" with scenarios {
   with_county(() => {
     write_file("other/ems.txt", template_text("Interop: *IOP2 *IOP1"))
-    check_concurrent(once, "other out")
+    check_concurrent(once, "--once other out")
   })
 }
 

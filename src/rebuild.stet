@@ -8,7 +8,12 @@ import ./template_folder
 
 pub data Folders { templates: Path, output: Path }
 
-pub type Outcome = all_fitted | some_unfittable | failed
+pub table Outcome  | exit_code: u8 | is_worth_retrying: Bool {
+  all_fitted       | 0             | false
+  some_unfittable  | 1             | false
+  some_unavailable | 1             | true
+  failed           | 3             | true
+}
 
 // Logs a failure as well as returning it.
 pub fn run(folders: Folders) -> Outcome {
@@ -55,6 +60,7 @@ fn update(templates: Path, output: OutputFolder) -> Outcome {
     ("unfittable", reasons.size),
   ])
 
+  if contents.problems.any((_, problem) => problem.may_pass()) { return :some_unavailable }
   if reasons.is_empty() { :all_fitted } else { :some_unfittable }
 }
 

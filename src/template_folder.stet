@@ -14,6 +14,15 @@ pub fn Problem.message(self) -> Text {
   }
 }
 
+// Whether it may go away without any change to the file.
+pub fn Problem.may_pass(self) -> Bool {
+  match self {
+    :flawed(_) => false
+    :unreadable(reason) => reason is not :not_file | :not_utf8 | :denied
+    :being_written => true
+  }
+}
+
 // Both maps are by agency.
 pub data Contents {
   templates: Map<Text, Template> = Map(),

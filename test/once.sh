@@ -5,18 +5,18 @@ set -eu
 mkdir in
 printf 'zone Interop\nchannel Staging\nshared IOP 1\n' > in/fire.txt
 printf 'zone Interop\nshared IOP 1\nchannel Car to Car\n' > in/sheriff.txt
-"$PROGRAM" in out 2> log
+"$PROGRAM" --once in out 2> log
 grep -qx 'Interop,2,IOP 1,yes' out/layouts/fire.csv
 grep -qx 'Interop,2,IOP 1,yes' out/layouts/sheriff.csv
 
 # A named pipe doesn't hang it, among the templates or the layouts.
 mkfifo in/pipe.txt
 status=0
-timeout 10 "$PROGRAM" in out 2> log || status=$?
+timeout 10 "$PROGRAM" --once in out 2> log || status=$?
 test $status = 1
 grep -q 'pipe (no layout)' out/report.txt
 
 mkfifo out/layouts/pipe.csv
 status=0
-timeout 10 "$PROGRAM" in out 2> log || status=$?
+timeout 10 "$PROGRAM" --once in out 2> log || status=$?
 test $status = 3

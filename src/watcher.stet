@@ -1,0 +1,109 @@
+// Rebuilds at the start, and then whenever the folder of templates changes.
+import file_watch { TreeWatch }
+import io
+import logging
+import system
+import tasks
+import unix
+import ./rebuild { Folders }
+import ./template_folder
+
+// A save is often several steps, such as a rename and then a write, so a rebuild waits for a pause.
+const pause = 200ms
+
+// The pause is longer while a file has been written to and not closed. It can't be endless, since
+// some changes, such as setting a file's time, are reported as a write with no close.
+const pause_for_close = 10s
+
+// A file that never stops changing can't put a rebuild off for longer than this.
+const longest_delay = 30s
+
+// Nothing reports that a disk has room again, so a rebuild that couldn't finish is repeated.
+const retry_delay = 30s
+
+// Nor does anything report that the folder's path has come to lead somewhere else.
+const folder_check_interval = 2s
+
+pub fn run(folders: Folders) {
+  var is_outage_logged = false
+  loop {
+    {
+      // The watch begins before the first rebuild, so that no save can fall between the two.
+      var watcher = Watcher.new(folders.templates)
+      is_outage_logged = false
+      logging.info("watching", [("folder", "{folders.templates.display()}")])
+      watcher.rebuild_until_replaced(folders)
+    } catch e {
+      if not is_outage_logged {
+        logging.error("can't watch the templates", [("reason", "{e}")])
+      }
+
+      is_outage_logged = true
+    }
+
+    if tasks.sleep(folder_check_interval) is not :woke { return }
+  }
+}
+
+type Watcher {
+  path: Path,
+  folder: io.Stat,
+  watch: TreeWatch,
+  unclosed: Set<Text> = Set(),
+  has_ended: Bool = false,
+}
+
+fn is_skipped(name: [u8], is_folder: Bool) -> Bool {
+  is_folder or template_folder.is_temporary(system.decode_file_name(name))
+}
+
+fn Watcher.new(path: Path) -> Watcher {
+  folder = io.stat(path) else fail io.error(path, :missing)
+  Watcher { path, folder, watch: file_watch.watch_tree_filtered(path, [], is_skipped) }
+}
+
+fn Watcher.rebuild_until_replaced(edit self, folders: Folders) {
+  while not @is_over() {
+    outcome = rebuild.run(folders)
+    @wait_for_change(if outcome.is_worth_retrying { retry_delay } else { forever })
+    @wait_for_pause()
+  }
+}
+
+fn Watcher.is_over(self) -> Bool {
+  @has_ended or tasks.is_canceled() or io.stat(@path)?.is_same_file(@folder) != true
+}
+
+fn Watcher.wait_for_change(edit self, limit: Duration) {
+  start = Clock.monotonic()
+  while Clock.monotonic() - start < limit and not @is_over() {
+    if @sees_change(folder_check_interval) { return }
+  }
+}
+
+fn Watcher.wait_for_pause(edit self) {
+  start = Clock.monotonic()
+  while Clock.monotonic() - start < longest_delay and not @is_over() {
+    if not @sees_change(if @unclosed.is_empty() { pause } else { pause_for_close }) { break }
+  }
+
+  @unclosed.clear()
+}
+
+fn Watcher.sees_change(edit self, limit: Duration) -> Bool {
+  changes = tasks.limit_waits(limit, () => @watch.next_skipping(is_skipped)) else return false
+  for change in changes { @note(change) }
+  true
+}
+
+// Every rebuild reads the whole folder, so it doesn't matter which files changed, or if events were
+// lost.
+fn Watcher.note(edit self, change: unix.Change) {
+  name = system.decode_file_name(change.name)
+  match change.kind {
+    :written => if template_folder.agency_of(name) is not none { @unclosed.add(name) }
+    :closed_after_write | :moved_here | :moved_away | :removed => @unclosed.swap_remove(name)
+    :watch_ended => @has_ended = true
+    :created | :metadata_changed | :events_lost | :unreadable => {}
+  }
+}

@@ -1,0 +1,120 @@
+import clock { FakeRandom }
+import system { Disks, FakeDisk, FakeLog }
+import unix { FakeWatch }
+import ./samples { template_text }
+
+fn disk_with_fire() -> FakeDisk {
+  var disk = FakeDisk.new()
+  disk.write_file("in/fire.txt", template_text("Z: a *X"))
+  disk
+}
+
+with Fs, Disk, Disks, FileInfo, FileControl = disk_with_fire(),
+  Watch = FakeWatch.new(),
+  Random = FakeRandom.new(),
+  Log = FakeLog.new()
+
+fn wait(time: Duration) { _ = tasks.sleep(time) }
+
+fn while_watching(staff: concurrent fn() fails io.Error) {
+  tasks.cancel_when(
+    () => {
+      wait(1s)
+      staff()
+    },
+    () => run(Folders { templates: "in", output: "out" }),
+  )
+}
+
+fn save(agency: Str, short: Str) { io.save("in/{agency}.txt", template_text(short)) }
+
+fn rows(agency: Str) -> Text {
+  io.read_text("out/layouts/{agency}.csv").lines()[1..].join(" ")
+}
+
+fn logged(message: Str) -> Int { Log.lines.count(line => line.contains(message)) }
+
+test "a template that's created, edited in place or replaced is picked up" {
+  while_watching(() => {
+    expect rows("fire") == "Z,1,a,no Z,2,X,yes"
+    save("ems", "Z: *X")
+    wait(1s)
+    expect rows("ems") == "Z,2,X,yes"
+    file = io.open_to_write("in/ems.txt")
+    file.add("channel b\n")
+    file.close()
+    wait(1s)
+    expect rows("ems") == "Z,1,b,no Z,2,X,yes"
+    save("ems", "Z: *X c")
+    wait(1s)
+    expect rows("ems") == "Z,1,c,no Z,2,X,yes"
+    expect logged("rebuilt") == 4
+  })
+}
+
+test "saves at the same time share a rebuild, and an editor's own files cause none" {
+  while_watching(() => {
+    _ = tasks.map(["ems", "parks", "sheriff"], agency => save(agency, "Z: *X"))
+    wait(1s)
+    expect ["ems", "parks", "sheriff"].all(agency => rows(agency) == "Z,2,X,yes")
+    io.save("in/.fire.txt.swp", "typing")
+    wait(5m)
+    expect logged("rebuilt") == 2
+  })
+}
+
+test "half of a template is never laid out, and a stalled writer doesn't hold up the others" {
+  while_watching(() => {
+    file = io.open_to_write("in/fire.txt")
+    file.resize(0)
+    file.add("zone Z\nchannel a\n")
+    save("ems", "Z: *X")
+    wait(5s)
+    expect logged("rebuilt") == 1
+    wait(6s)
+    expect rows("fire") == "Z,1,a,no Z,2,X,yes" and rows("ems") == "Z,2,X,yes"
+    file.add("channel b\nshared X\n")
+    file.close()
+    wait(1s)
+    expect rows("fire") == "Z,1,a,no Z,2,X,yes Z,3,b,no"
+  })
+}
+
+test "a file that never stops changing doesn't put rebuilds off for ever" {
+  while_watching(() => {
+    save("ems", "Z: *X")
+    for _ in 0..310 {
+      io.save("in/busy.log", "")
+      wait(100ms)
+    }
+
+    expect rows("ems") == "Z,2,X,yes"
+  })
+}
+
+test "a rebuild that failed is tried again without another edit" {
+  while_watching(() => {
+    save("ems", "Z: *X")
+    Fs.free_bytes = 0
+    wait(1s)
+    expect logged("rebuild failed") == 1
+    Fs.free_bytes = 1_000_000
+    wait(35s)
+    expect rows("ems") == "Z,2,X,yes"
+  })
+}
+
+test "the folder can go away and come back" {
+  while_watching(() => {
+    io.rename("in", "old")
+    wait(1m)
+    expect logged("can't watch") == 1 and rows("fire") == "Z,1,a,no Z,2,X,yes"
+    io.make_folders("in")
+    save("fire", "Z: *X b")
+    wait(3s)
+    expect rows("fire") == "Z,1,b,no Z,2,X,yes"
+    save("fire", "Z: *X c")
+    wait(1s)
+    expect rows("fire") == "Z,1,c,no Z,2,X,yes"
+  })
+}
