@@ -21,3 +21,49 @@
    template fit.
 6. A crash, a power cut or a full disk never leaves a mix of old and new layouts.
 7. A template that I save is picked up without a restart.
+
+## Other rules
+Names
+- Channel names match whatever their case, spacing or invisible marks, and each layout keeps its own
+  template's spelling. A shared talkgroup's zone has to have the same capitals in every template.
+- A template is unfittable if it lists a channel or a zone twice, has no channels, or has a line
+  that can't be read. A zone with no channels is left out of the layout.
+
+Positions
+- A new shared talkgroup goes where the first template by name lists it, unless another shared
+  talkgroup has that position. Reordering a template doesn't move it afterward. Its position is
+  forgotten once no layout has it.
+- An agency's own channels take the lowest positions left over, in the template's order, so an edit
+  can shift them. They may use the position of a shared talkgroup that the agency doesn't carry.
+- If shared talkgroups have to move, those that most agencies carry are the first to be kept in
+  place. One that's in a layout that was left in place never moves.
+- The search of a zone gives up after 20,000 dead ends, which can only happen if the zone has more
+  than sixteen shared talkgroups across the county. It then moves talkgroups that might have stayed,
+  or else reports the template as unfittable because the search took too long.
+
+Conflicts
+- Unchanged templates win, then agencies that have a layout, then those that conflict with the
+  fewest others, and then the first by name.
+- To move a shared talkgroup to another zone, or to start or stop sharing one, edit every template
+  that has it. The edited ones are unfittable until the last is saved, and then all change at once.
+
+Files
+- Names that start with `.`, `~` or `#`, or end with `~`, are an editor's and are passed over. Other
+  names that don't end in .txt are listed in the report. Subfolders aren't read, and a template
+  that's a symbolic link is unfittable.
+- A rebuild waits for 200 ms without changes, or 10 s while a template that was written to is still
+  open, and for about 30 s at most. A template that's still open then is unfittable for now. Linux
+  tells that only to the file's owner or root, so another user's is read as it stands, and again
+  when it's closed.
+- Linux doesn't report edits that another machine makes on a network mount, so run the program on
+  the machine that holds the templates.
+- A rebuild that fails is tried again every 30 s. A folder of templates that goes away or is
+  replaced is watched again within 2 s of coming back.
+- A layout that can't be read, or that was edited to disagree with another, stops every rebuild
+  until it's mended or removed. The report and the log name it. The output folder isn't watched, so
+  touch a template to rebuild at once.
+- layouts/ is replaced as a whole, so set permissions on the output folder and not on it. Unchanged
+  layouts keep their modification times, and files there that aren't CSV are kept. On a disk that
+  can't swap two folders, such as NFS, it's missing for a moment, or after a crash until the next
+  rebuild.
+- Neither of the two folders may be inside the other.
