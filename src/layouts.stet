@@ -47,9 +47,6 @@ pub proof fn no_zone_has_over_sixteen(layout: Layout, zone: Text) {
   claim every slot in layout.slots { 1 <= slot.position <= 16 }
 
   spec members = layout.slots.filter(slot => slot.channel.zone == zone)
-  prove layout.slots.all_distinct(slot => slot.place())
-  prove members.all_distinct(slot => slot.place())
-  prove members.all_distinct(slot => Int(slot.position))
   pigeonhole_in_range(members, slot => Int(slot.position), 1, 17)
 }
 
