@@ -16,8 +16,6 @@ data Options {
 
 Options is cli.Cli { templates as "TEMPLATES", output as "OUTPUT" }
 
-const program = "zone-keeper"
-
 fn check_folders(folders: Folders) {
   _ = io.Folder.open_to_read(folders.templates)
 
@@ -31,9 +29,9 @@ fn check_folders(folders: Folders) {
 }
 
 fn main() -> u8 {
-  options = cli.read<Options>(program) catch e { return cli.report(e) }
+  options = cli.read<Options>("zone-keeper") catch e { return cli.report(e) }
   folders = Folders { templates: options.templates.path(), output: options.output.path() }
-  check_folders(folders) catch e { return io.report(2, "{program}: {e}") }
+  check_folders(folders) catch e { return io.report(2, "zone-keeper: {e}") }
 
   with Log = logging.JsonLogger.new() {
     if options.once { return rebuild.run(folders).exit_code }

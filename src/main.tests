@@ -97,6 +97,7 @@ test "a damaged layout stops the rebuild, and the report says so" with scenarios
 test "folders that are missing or overlap are refused" with scenarios {
   with_county(() => {
     expect run_command(each("in", "missing out", "in in", "in in/out", "in .")).exit_code == 2
+    expect run_command("missing out").stderr == "zone-keeper: \"missing\": no such file or folder\n"
     expect read_file("in/report.txt") is none and read_file("out/report.txt") is none
   })
 }
