@@ -36,7 +36,8 @@ Positions
 - An agency's own channels take the lowest positions left over, in the template's order, so an edit
   can shift them. They may use the position of a shared talkgroup that the agency doesn't carry.
 - If shared talkgroups have to move, those that most agencies carry are the first to be kept in
-  place. One that's in a layout that was left in place never moves.
+  place, and those that come from another zone are the last. One that's in a layout that was left in
+  place never moves.
 - The search of a zone gives up after 20,000 dead ends, which can only happen if the zone has more
   than sixteen shared talkgroups across the county. It then moves talkgroups that might have stayed,
   or else reports the template as unfittable because the search took too long.

@@ -77,16 +77,16 @@ pub County is Equal
 
 pub fn County.empty() -> County { County { layouts: Map() } }
 
-// Returns each shared talkgroup's position, by its key.
-pub fn County.shared_positions(self) -> Map<Text, Position> {
-  var positions = Map<Text, Position>()
+// Returns where each shared talkgroup is, by its key.
+pub fn County.shared_places(self) -> Map<Text, Place> {
+  var places = Map<Text, Place>()
   for _, layout in @layouts {
     for slot in layout.slots {
-      if slot.channel.is_shared { positions[slot.channel.key] = slot.position }
+      if slot.channel.is_shared { places[slot.channel.key] = slot.place() }
     }
   }
 
-  positions
+  places
 }
 
 // This agency's layout has a channel somewhere else than an earlier one does.

@@ -1,7 +1,7 @@
 // Gives every shared talkgroup in the county one position, and moves as few as it can.
 import ./channels { Channel, Position }
 import ./knob_search { NoPositions, Talkgroup }
-import ./layouts { County }
+import ./layouts { County, Place }
 import ./templates { Template }
 
 // How many dead ends a search may meet. A count, unlike a time limit, gives the same answer on
@@ -44,7 +44,7 @@ pub fn place(
   if disputed_key(radios) is some(key) { fail Obstacle.disagreement(listings_of(key, radios)) }
 
   var positions = Map<Text, Position>()
-  for name, zone in shared_zones(radios, previous.shared_positions()) {
+  for name, zone in shared_zones(radios, previous.shared_places()) {
     found = zone.solve() catch reason { fail Obstacle.no_positions(name, reason) }
     for key, index in zone.indexes { positions[key] = found[index] }
   }
@@ -77,9 +77,10 @@ data Zone {
   indexes: Map<Text, Size> = Map(),  // by key
   talkgroups: List<Talkgroup> = [],
   carrier_counts: List<Int> = [],
+  has_changed_zone: List<Bool> = [],
 }
 
-fn shared_zones(radios: [Radio], previous: Map<Text, Position>) -> Map<Text, Zone> {
+fn shared_zones(radios: [Radio], previous: Map<Text, Place>) -> Map<Text, Zone> {
   var zones = Map<Text, Zone>()
   for radio in radios {
     for name, members in radio.channels.group_by(channel => channel.zone) {
@@ -93,16 +94,17 @@ fn shared_zones(radios: [Radio], previous: Map<Text, Position>) -> Map<Text, Zon
 }
 
 // Adds the channels that one radio has in this zone.
-fn Zone.add(edit self, members: [read Channel], is_kept: Bool, previous: Map<Text, Position>) {
+fn Zone.add(edit self, members: [read Channel], is_kept: Bool, previous: Map<Text, Place>) {
   var together = List<Size>()
   for offset, channel in members {
     if not channel.is_shared { continue }
     index = @indexes.get_or_insert(channel.key, @talkgroups.size)
     if index == @talkgroups.size {
-      wanted = previous.get(channel.key) else Position(offset + 1)
+      wanted = previous.get(channel.key)?.position else Position(offset + 1)
       is_new = not previous.has(channel.key)
       @talkgroups.push(Talkgroup { wanted, is_new, is_held: false, neighbors: [] })
       @carrier_counts.push(0)
+      @has_changed_zone.push(previous.get(channel.key) is some(was) and was.zone != channel.zone)
     }
 
     @carrier_counts[index] += 1
@@ -124,11 +126,13 @@ fn Zone.solve(self) -> List<Position> {
 
 // Starts from any answer, and then holds one talkgroup after another where it was, if the rest
 // still fit. Those that most agencies carry go first, since moving one reprograms all their radios.
+// But those that come from another zone go last, since people have to learn them again anyway.
 fn Zone.solve_by_moving(self) -> List<Position> {
   var talkgroups = copy @talkgroups, patience: Size = patience_per_search
   var best = knob_search.find(talkgroups, edit patience)
   patience = patience_per_search
-  for index in @indexes.values().sorted_by(index => -@carrier_counts[index]) {
+  turns = @indexes.values().sorted_by(index => (@has_changed_zone[index], -@carrier_counts[index]))
+  for index in turns {
     if talkgroups[index].is_new or talkgroups[index].is_held { continue }
     talkgroups[index].is_held = true
     if best[index] == talkgroups[index].wanted { continue }

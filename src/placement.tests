@@ -39,6 +39,17 @@ test "when one of two has to move, it's the one that fewer agencies carry" {
   expect placed(agencies, apart) == "a=3 b=1 c=2"
 }
 
+test "when one has to move, the others stay, however many there are" {
+  previous = [("ems", "Z: *A=1 *C=2 *D=3 *E=4"), ("fire", "Z: *B=1"), ("parks", "Z: *B=1")]
+  agencies = [("ems", "Z: *A *C *D *E"), ("fire", "Z: *B"), ("parks", "Z: *B *A")]
+  expect placed(agencies + [("sheriff", "Z: *B")], previous) == "a=5 b=1 c=2 d=3 e=4"
+}
+
+test "a talkgroup that comes from another zone doesn't push out one that was there" {
+  previous = [("ems", "Y: *A=1"), ("fire", "Y: *A=1 Z: *B=1")]
+  expect placed([("ems", "Z: *A"), ("fire", "Z: *A *B")], previous) == "a=2 b=1"
+}
+
 test "a talkgroup in a kept layout never moves" {
   expect placed([("fire", "Z: *B"), ("parks", "Z: *B"), ("sheriff", "Z: *A *B")], apart)
     == "a=1 b=3 c=2"

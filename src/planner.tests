@@ -1,5 +1,6 @@
 import random
 import ./samples { county_of, layout_of, talkgroups, template_text, templates_of }
+import ./small_county { Entry, Staff }
 
 test "an agency's own channels fill the positions around the shared ones" {
   agencies = [("fire", "Z: a *X b *Y Main: c"), ("sheriff", "Z: *Y *X d e f"), ("roads", "Z: g h")]
@@ -82,9 +83,9 @@ test "the rules hold through any run of edits" (seed: u32) {
     // Nothing moves to make room for a template that fits as things are.
     if current.all((agency, template) => fitted.has(agency) or agency == edited)
         and (current.get(edited) is not some(template) or fits_as_things_are(template, county)) {
-      positions = made.county.shared_positions()
-      for key, position in county.shared_positions() {
-        expect not positions.has(key) or positions[key] == position
+      places = made.county.shared_places()
+      for key, place in county.shared_places() {
+        expect not places.has(key) or places[key].position == place.position
       }
     }
 
@@ -93,4 +94,39 @@ test "the rules hold through any run of edits" (seed: u32) {
     fitted = Set.of(current.keys().filter(agency => not made.refusals.has(agency)))
     county = made.county
   }
+}
+
+// Plans ten rebuilds of a small county, each after several edits.
+fn each_rebuild(seed: u32, check: fn(Staff, County, Plan)) {
+  var rng = random.new(seed), staff = Staff {}, county = small_county.at_first()
+  for _ in 0..10 {
+    staff.make_edits(edit rng)
+    made =
+      plan(Map.of_pairs(staff.drafts.map((agency, draft) => (agency, draft.template()))), county)
+    check(staff, county, made)
+    county = made.county
+  }
+}
+
+fn all_entries(county: County) -> List<Entry> {
+  county.layouts.keys().flat_map(agency => small_county.entries_of(county, agency))
+}
+
+test "no other way to fit the templates leaves more talkgroups where they were" (seed: u32) {
+  each_rebuild(seed, (staff, previous, made) => {
+    now = all_entries(made.county)
+
+    // One that the staff took out or gave another zone isn't the program's to keep in place.
+    wanted = all_entries(previous).filter(was => {
+      now.any(entry => entry.number == was.number and entry.zone == was.zone)
+    })
+
+    if wanted.all(was => now.has(was)) { return }
+    fitted = staff.drafts.keys().filter(agency => not made.refusals.has(agency))
+    for way in staff.ways(fitted, previous) {
+      if wanted.all(was => not now.has(was) or was.position == way[was.number]) {
+        expect wanted.all(was => now.has(was) or was.position != way[was.number])
+      }
+    }
+  })
 }

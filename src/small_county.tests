@@ -1,0 +1,119 @@
+// A county that's small enough to try every way of placing its shared talkgroups.
+//
+// It has two zones and six talkgroups, T0 to T5. In each zone, every agency also carries thirteen
+// that the state's layout holds at positions 4 to 16. That leaves the six just positions 1 to 3.
+//
+// This is a model of the rules, so it mustn't use the code that places talkgroups.
+import random
+import ./layouts { County }
+import ./samples { county_of, template_text }
+import ./templates { Template }
+
+const zones: [Str] = ["Y", "Z"]
+pub const talkgroup_count = 6
+
+pub fn at_first() -> County {
+  listed = zones.map(zone => {
+    "{zone}: " + List.filled_by(13, at => "*{zone}{at}={at + 4}").join(" ")
+  })
+
+  county_of([("state", listed.join(" ")[..])])
+}
+
+// One of the six, as an agency carries it. In a template it has no position.
+pub data Entry { number: Size, zone: Text, position: Int? = none }
+
+fn number_of(name: Str) -> Size? { Size.of(try (try name.strip_prefix("T")).to_int()) }
+
+pub fn entries_of(county: County, agency: Str) -> List<Entry> {
+  layout = county.layouts.get(agency) else return []
+  layout.slots.filter_map(slot => {
+    Entry {
+      number: try number_of(slot.channel.name),
+      zone: slot.channel.zone,
+      position: slot.position,
+    }
+  })
+}
+
+// What the staff have written. A mistaken template lists one of the state's in the wrong zone.
+pub data Draft { entries: List<Entry>, is_mistaken: Bool }
+
+pub fn Draft.template(self) -> Template {
+  var short = ""
+  for zone in zones {
+    short.add(" {zone}:")
+    for entry in @entries {
+      if entry.zone == zone { short.add(" *T{entry.number}") }
+    }
+
+    for at in 1..13 { short.add(" *{zone}{at}") }
+    short.add(if not @is_mistaken { " *{zone}0" } else if zone == "Y" { " *Z0" } else { " *Y0" })
+  }
+
+  templates.parse(template_text(short)) catch _ { panic("the template is well formed") }
+}
+
+// The templates, and the zone that the staff have agreed on for each talkgroup.
+pub data Staff {
+  drafts: Map<Text, Draft> = Map(),
+  homes: List<Text> = ["Z", "Z", "Z", "Z", "Z", "Y"],
+}
+
+// Makes the edits that one rebuild sees. Most of them change several templates.
+pub fn Staff.make_edits(edit self, edit rng: random.Rng) {
+  chosen = rng.below(talkgroup_count)
+  kind = rng.below(4)
+  if kind == 0 {
+    @homes[chosen] = if @homes[chosen] == "Z" { "Y" } else { "Z" }
+  }
+
+  for agency in ["ems", "fire", "parks", "sheriff"] {
+    var numbers: List<Int> = @drafts.get(agency)?.entries.map(entry => Int(entry.number)) else []
+    match kind {
+      0 => if rng.below(8) == 0 { continue }  // Now and then an agency misses a change of zone.
+      1 => if rng.below(4) > 0 { numbers.insert(0, chosen) }
+      else => if rng.below(2) == 0 {
+        numbers = List.filled_by(1 + rng.below(3), _ => rng.below(talkgroup_count))
+      }
+    }
+
+    var entries = List<Entry>()
+    for number in numbers {
+      if entries.count(entry => entry.zone == @homes[number]) < 3 {
+        entries.push_unique(Entry { number, zone: @homes[number] })
+      }
+    }
+
+    @drafts[agency] = Draft { entries, is_mistaken: rng.below(8) == 0 }
+    if rng.below(16) == 0 { _ = @drafts.swap_remove(agency) }
+  }
+}
+
+// Returns every list of six positions that works, if these agencies carry their drafts and the
+// others keep their layouts.
+pub fn Staff.ways(self, used: [Text], previous: County) -> List<List<Int>> {
+  if used.any(agency => @drafts[agency].is_mistaken) { return [] }
+  var radios = used.map(agency => copy @drafts[agency].entries)
+  for agency, _ in previous.layouts {
+    if not used.has(agency) { radios.push(entries_of(previous, agency)) }
+  }
+
+  all = radios.flat_map(radio => copy radio)
+  if all.any(a => all.any(b => a.number == b.number and a.zone != b.zone)) { return [] }
+
+  var found = List<List<Int>>()
+  for code in 0..Int(3).pow(talkgroup_count) {
+    way = List.filled_by(talkgroup_count, number => code / Int(3).pow(number) % 3 + 1)
+    if radios.all(radio => suits(way, radio)) { found.push(way) }
+  }
+
+  found
+}
+
+fn suits(way: [Int], radio: [Entry]) -> Bool {
+  radio.all(a => {
+    (a.position is none or a.position == way[a.number])
+      and radio.all(b => a.number == b.number or a.zone != b.zone or way[a.number] != way[b.number])
+  })
+}
