@@ -29,6 +29,8 @@ fn admit_in_turn(all_templates: Map<Text, Template>, previous: County) -> Decisi
     panic("the previous positions fit the templates that haven't changed")
   }
 
+  partners = possible_partners(all_templates, accepted, previous)
+
   // Accepting a template frees what its old layout held, which may let in one that was refused.
   turns = order_of_turns(all_templates, previous)
   loop {
@@ -36,7 +38,7 @@ fn admit_in_turn(all_templates: Map<Text, Template>, previous: County) -> Decisi
     var refusals = Map<Text, Obstacle>()
     for agency in turns {
       if accepted.has(agency) { continue }
-      (wider, found) = admit(agency, all_templates, accepted, previous) catch obstacle {
+      (wider, found) = admit(agency, all_templates, accepted, partners, previous) catch obstacle {
         refusals[agency] = obstacle
         continue
       }
@@ -56,6 +58,31 @@ fn identity(channel: Channel) -> (Text, Text, Bool) {
 fn has_same_channels(template: Template, layout: Layout) -> Bool {
   Set.of(template.channels.map(identity))
     == Set.of(layout.slots.map(slot => identity(slot.channel)))
+}
+
+// Returns the agencies whose edits might fit, if other edited agencies' layouts were out of the
+// way. Any other edit will be refused, and would take down with it those that it was tried with.
+fn possible_partners(
+  all_templates: Map<Text, Template>,
+  unchanged: Set<Text>,
+  previous: County,
+) -> Set<Text> {
+  var partners = Set.of(all_templates.keys().filter(agency => previous.layouts.has(agency)))
+    .difference(unchanged)
+
+  loop {
+    count_before = partners.size
+    staying = previous.without(partners)
+    partners.retain(agency => {
+      _ = placement.place(all_templates, Set.of([agency]).union(unchanged), staying) catch _ {
+        return false
+      }
+
+      true
+    })
+
+    if partners.size == count_before { return partners }
+  }
 }
 
 // Agencies that have a layout go first. Then come those that conflict with the fewest others, so
@@ -80,12 +107,13 @@ fn order_of_turns(all_templates: Map<Text, Template>, previous: County) -> List<
 // Returns the accepted agencies with this one added, and their positions.
 //
 // Some edits only work together, as when every agency renames a zone. So while old layouts are in
-// the way, this also takes their agencies' new templates. If that doesn't help, it fails with what
-// stops this agency alone.
+// the way, this also takes their agencies' new templates, if they're among `partners`. If that
+// doesn't help, it fails with what stops this agency alone.
 fn admit(
   agency: Str,
   all_templates: Map<Text, Template>,
   accepted: Set<Text>,
+  partners: Set<Text>,
   previous: County,
 ) -> (Set<Text>, Map<Text, Position>) {
   var group = copy accepted, first_obstacle: Obstacle? = none
@@ -94,7 +122,7 @@ fn admit(
     positions = placement.place(all_templates, group, previous) catch obstacle {
       count_before = group.size
       for other, layout in previous.layouts {
-        if all_templates.has(other) and is_in_the_way(layout, obstacle) { group.add(other) }
+        if partners.has(other) and is_in_the_way(layout, obstacle) { group.add(other) }
       }
 
       if group.size == count_before { fail first_obstacle else obstacle }

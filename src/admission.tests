@@ -46,3 +46,29 @@ test "a template is tried again once the layout in its way has been replaced" {
   agencies = [("ems", "Z: *A *B"), ("fire", "Z: *A f"), ("parks", "Y: *C"), ("roads", "Z: *C")]
   expect refused(agencies, previous) == "parks"
 }
+
+// C can't move, so A has to, which it can only do once both of its agencies' layouts are rebuilt.
+test "edits that only fit together are let in, whatever else is refused" {
+  previous = [
+    ("fire", "Z: *A=1"),
+    ("parks", each("Y: p=1", "Z: *C=1")),
+    ("sheriff", "Z: *A=1"),
+    ("state", "Z: *C=1"),
+  ]
+
+  agencies = [("fire", "Z: *A *C"), ("parks", "Y: *C"), ("sheriff", "Z: *A *C")]
+  expect refused(agencies, previous) == "parks"
+}
+
+test "nor are they held up by an edit that's only refused because of another's mistake" {
+  previous = [
+    ("fire", "Z: *A=1"),
+    ("parks", "Z: *C=1 *D=2"),
+    ("roads", "Z: *D=2"),
+    ("sheriff", "Z: *A=1"),
+    ("state", "Z: *C=1"),
+  ]
+
+  agencies = [("fire", "Z: *A *C"), ("parks", "Y: *C"), ("roads", "Y: *D"), ("sheriff", "Z: *A *C")]
+  expect refused(agencies, previous) == "parks roads"
+}

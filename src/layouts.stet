@@ -77,6 +77,15 @@ pub County is Equal
 
 pub fn County.empty() -> County { County { layouts: Map() } }
 
+pub fn County.without(self, agencies: Set<Text>) -> County {
+  var layouts = Map<Text, Layout>()
+  for agency, layout in @layouts {
+    if not agencies.has(agency) { layouts[agency] = layout }
+  }
+
+  County { layouts }
+}
+
 // Returns where each shared talkgroup is, by its key.
 pub fn County.shared_places(self) -> Map<Text, Place> {
   var places = Map<Text, Place>()

@@ -130,3 +130,14 @@ test "no other way to fit the templates leaves more talkgroups where they were" 
     }
   })
 }
+
+test "after several edits, a template is only refused if there's no way to fit it" (seed: u32) {
+  each_rebuild(seed, (staff, previous, made) => {
+    fitted = staff.drafts.keys().filter(agency => not made.refusals.has(agency))
+    for agency, _ in made.refusals { expect staff.ways(fitted + [agency], previous).is_empty() }
+
+    // If the others fit together, no mistake keeps them out.
+    correct = staff.drafts.keys().filter(agency => not staff.drafts[agency].is_mistaken)
+    if fitted != correct { expect staff.ways(correct, previous).is_empty() }
+  })
+}
