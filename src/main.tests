@@ -2,6 +2,7 @@
 import server/scenarios {
   check_all_or_nothing, check_concurrent, read_file, remove_file, run_command, write_file,
 }
+import sim
 import ./samples { template_text }
 
 const once = "--once in out"
@@ -79,6 +80,36 @@ test "an agency is retired by removing both its template and its layout" with sc
     remove_file("out/layouts/fire.csv")
     expect run_command(once).exit_code == 0
     expect rows("fire") is none and not report_has("fire")
+  })
+}
+
+test "a template that's saved while it's being read isn't used, and keeps its layout"
+    with scenarios {
+  with_county(() => {
+    var outcomes = List<Text>()
+    for operation in 1..1000 {
+      save_template("fire", "Interop: Staging *IOP1 *IOP2")
+      _ = run_command(once)
+      save_template("fire", "Interop: Staging *IOP1")
+      (_, save) = sim.pause_at_file_operation(
+        operation,
+        1m,
+        () => run_command(once),
+        _ => { save_template("fire", "Interop: Staging *IOP1 *IOP2 Rehab") },
+      )
+
+      is_reported = report_has("fire (previous layout left in place): the template is still being")
+      outcomes.push("{rows("fire") else ""}{if is_reported { ", reported" } else { "" }}")
+      if save is none { break }
+    }
+
+    // The save comes before the reading, then during it, and then after it.
+    outcomes.dedup()
+    expect outcomes == [
+      "{first_fire} Interop,4,Rehab,no",
+      "{first_fire}, reported",
+      "Interop,1,Staging,no Interop,2,IOP1,yes",
+    ]
   })
 }
 
