@@ -1,5 +1,7 @@
 // One rebuild: reads the templates and the previous layouts, and writes the layouts and the report.
 import logging
+import runtime
+import tasks
 import ./moves { Move }
 import ./output_folder { OutputFolder }
 import ./planner
@@ -18,7 +20,7 @@ pub table Outcome  | exit_code: u8 | is_worth_retrying: Bool {
 // Logs a failure as well as returning it.
 pub fn run(folders: Folders) -> Outcome {
   output = OutputFolder.open(folders.output) catch e { return log_failure("{e}") }
-  update(folders.templates, output) catch e {
+  update_in_isolation(folders.templates, output) catch e {
     // Otherwise the report would go on saying that all is well.
     output.save_report(
       "The last rebuild failed, so the layouts may be out of date:\n  {e}\n"
@@ -33,6 +35,22 @@ pub fn run(folders: Folders) -> Outcome {
 fn log_failure(reason: LogLine) -> Outcome {
   logging.error("rebuild failed", [("reason", reason)])
   :failed
+}
+
+data InternalError { details: tasks.StopDetails? }
+
+InternalError is Shown {
+  fn text(self) -> LogLine {
+    at = @details else return "internal error"
+    "internal error: {at.kind} at {at.file}:{at.line}"
+  }
+}
+
+// A panic fails just this rebuild, so that the watcher is still there for the edit that avoids it.
+fn update_in_isolation(templates: Path, output: OutputFolder) -> Outcome {
+  tasks.isolated(() => update(templates, output)) catch tasks.StopReport(_) {
+    fail InternalError { details: runtime.last_stop() }
+  }
 }
 
 // The templates are read under the output's lock, so an older reading can't replace a newer one.

@@ -1,4 +1,5 @@
 import clock { FakeRandom }
+import sim
 import system { Disks, FakeDisk, FakeLog }
 import unix { FakeWatch }
 import ./samples { template_text }
@@ -102,6 +103,34 @@ test "a rebuild that failed is tried again without another edit" {
     wait(35s)
     expect rows("ems") == "Z,2,X,yes"
   })
+}
+
+// Stands in for a bug that one agency's template sets off.
+shared type PanickingLog {}
+
+PanickingLog is Log {
+  fn record(self, record: system.LogRecord) {
+    if record.text().contains("cursed") { panic("a bug") }
+    Log.record(record)
+  }
+
+  forward line, is_enabled
+}
+
+test "a panic fails one rebuild, and the next edit is still picked up" {
+  sim.allow_panics(1)
+  with Log = PanickingLog {} {
+    while_watching(() => {
+      save("cursed", "Y: *X")
+      wait(1s)
+      expect io.read_text("out/report.txt").contains("internal error: Panic at src/watcher.tests")
+      expect rows("fire") == "Z,1,a,no Z,2,X,yes"
+      io.remove("in/cursed.txt")
+      save("ems", "Z: *X")
+      wait(1s)
+      expect rows("ems") == "Z,2,X,yes" and io.read_text("out/report.txt").contains("2 fitted")
+    })
+  }
 }
 
 test "the folder can go away and come back" {
