@@ -5,17 +5,68 @@ import ./layouts { Layout, Slot }
 
 const header: List<Text> = ["zone", "position", "channel", "shared"]
 
-// Zones are in the template's order, and each zone's channels in the knob's.
+spec fn is_row_of(row: [Text], slot: Slot) -> Bool {
+  row.size == 4
+    and row[0] == slot.channel.zone
+    and row[1] == signed_decimal(slot.position)
+    and row[2] == slot.channel.name
+    and row[3] == if slot.channel.is_shared { "yes" } else { "no" }
+}
+
+// Below its header, the table has a row for each slot, and no more rows than that.
+spec fn lists_slots(table: [List<Text>], slots: [Slot]) -> Bool {
+  table.size == 1 + slots.size and table[0] == header and every slot in slots {
+    any row in table[1..] { is_row_of(row, slot) }
+  }
+}
+
 pub fn encode(layout: Layout) -> Text {
-  var writer = csv.Writer.for_programs(',', line_ending: :lf)
-  writer.write_row(header)
-  for zone, slots in layout.slots.group_by(slot => slot.channel.zone) {
-    for slot in slots.sorted_by(slot => slot.position) {
-      sharing = if slot.channel.is_shared { "yes" } else { "no" }
-      writer.write_row([zone, "{slot.position}", slot.channel.name, sharing])
-    }
+  // The text is CSV that has all of the layout's slots.
+  claim lists_slots(csv.rows(result, ','), layout.slots)
+
+  to_csv(table_of(layout))
+}
+
+fn table_of(layout: Layout) -> List<List<Text>> {
+  claim lists_slots(result, layout.slots)
+  claim every row in result { row.size == 4 }
+
+  var table: List<List<Text>> = [header]
+  for slot in in_order(layout.slots) {
+    sharing = if slot.channel.is_shared { "yes" } else { "no" }
+    table.push([slot.channel.zone, "{slot.position}", slot.channel.name, sharing])
   }
 
+  table
+}
+
+// Zones are in the template's order, and each zone's channels in the knob's.
+fn in_order(slots: [Slot]) -> List<Slot> {
+  claim is_permutation(result, slots)
+
+  var zone_numbers = Map<Str, Int>()
+  for slot in slots {
+    _ = zone_numbers.get_or_insert(slot.channel.zone, zone_numbers.size)
+  }
+
+  slots.sorted_by(slot => (zone_numbers[slot.channel.zone], slot.position))
+}
+
+fn to_csv(table: [List<Text>]) -> Text {
+  proved require every row in table { row.size == 4 }
+  claim csv.rows(result, ',') == table
+
+  var writer = csv.Writer.for_programs(',', line_ending: :lf)
+  for at, row in table {
+    invariant csv.is_written_table(writer.pending_text(), table[..at], ',', false)
+    invariant not writer.escapes_formulas() and writer.separator_byte() == ','
+
+    spec before = writer.pending_text()
+    writer.write_row(row)
+    proof csv.written_table_grows(writer.pending_text(), before, table, at, writer)
+  }
+
+  proof csv.written_table_reads_back(writer.pending_text(), table, ',', false)
   writer.take_text()
 }
 

@@ -22,6 +22,29 @@ test "any name that a template can have reads back" (
   expect decode(encode(Layout.of([slot]) else panic("one slot can't be a repeat"))).slots == [slot]
 }
 
+type ZoneNumber = Int where 0 <= it < 3
+
+test "a layout of any size reads back with all of its slots" (
+  drawn: [(ZoneNumber, Position, Text, Bool); 60],
+  count: u8,
+) {
+  var slots = List<Slot>()
+  for (zone, position, name, is_shared) in drawn.first_items(count) {
+    full_name = "{slots.size} {if channels.is_valid_name(name) { name[..] } else { "" }}"
+    slot = Slot { channel: Channel(full_name, ["Z", "z", "A, \"B\""][zone], is_shared), position }
+    if Layout.of(slots + [slot]) is not none { slots.push(slot) }
+  }
+
+  found = decode(encode(Layout.of(slots) else panic("repeats were left out"))).slots
+  expect found.size == slots.size and slots.all(slot => found.has(slot))
+}
+
+test "full zones read back" {
+  zone = List.filled_by(16, at => "c{at}={at + 1}")
+  layout = layout_of("Z: {zone.join(" ")} Y: *{zone.join(" *").replace("c", "T")}")
+  expect decode(encode(layout)) == layout
+}
+
 test "a file that a spreadsheet has saved again still reads" {
   expect decode("\u{feff}zone,position,channel,shared\r\n\"Z\",3,X,yes\r\n") == layout_of("Z: *X=3")
 }
