@@ -69,25 +69,25 @@ pub fn OutputFolder.load(self) -> County {
 // Replaces `previous`, which `load` returned, with `next`. Returns the agencies whose layouts
 // changed. The others' files keep their bytes and their times, which show whose radios are stale.
 pub fn OutputFolder.publish(self, previous: County, next: County) -> List<Text> {
-  var changed = Map<Text, Text>()
-  for agency, layout in next.layouts {
-    text = layout_csv.encode(layout)
-    if previous.layouts.get(agency).map(layout_csv.encode) != text { changed[agency] = text }
+  // The folders aren't swapped until each agency's file is ready: either written with its own
+  // layout's text, or copied because that text hasn't changed.
+  claim before io.swap(_, _) {
+    every agency, layout in next.layouts {
+      (any OutputFolder.stage(_, staged, text) returned _ {
+        staged == agency and text == layout_csv.encode(layout)
+      })
+        or (OutputFolder.stage_unchanged(_, agency) returned _
+          and previous.layouts.get(agency) is some(was)
+          and layout_csv.encode(was) == layout_csv.encode(layout))
+    }
   }
 
+  changed = changed_texts(previous, next)
   if changed.is_empty() { return [] }
 
   io.make_folders(@staging())
   for agency, _ in next.layouts {
-    old_file: Path = "{@current()}/{agency}.csv"
-    new_file: Path = "{@staging()}/{agency}.csv"
-    if changed.get(agency) is some(text) {
-      file = io.create_new(new_file, replacing: old_file)
-      file.add(text)
-      file.sync()
-    } else {
-      file_details.copy_with_times(old_file, new_file)
-    }
+    if changed.get(agency) is some(text) { @stage(agency, text) } else { @stage_unchanged(agency) }
   }
 
   io.sync(@staging())
@@ -100,6 +100,40 @@ pub fn OutputFolder.publish(self, previous: County, next: County) -> List<Text> 
 
   @clear_spares()
   changed.keys()
+}
+
+fn changed_texts(previous: County, next: County) -> Map<Text, Text> {
+  claim every agency, layout in next.layouts {
+    if result.get(agency) is some(text) {
+      text == layout_csv.encode(layout)
+    } else {
+      previous.layouts.get(agency) is some(was)
+        and layout_csv.encode(was) == layout_csv.encode(layout)
+    }
+  }
+
+  var changed = Map<Text, Text>()
+  for agency, layout in next.layouts {
+    text = layout_csv.encode(layout)
+    if previous.layouts.get(agency).map(layout_csv.encode) != text { changed[agency] = text }
+  }
+
+  changed
+}
+
+fn OutputFolder.stage(self, agency: Str, text: Str) {
+  claim if succeeds { io.File.add(_, text.bytes) returned _ }
+  claim if succeeds {
+    after io.File.add(_, _) returned _ { io.File.sync returned _ }
+  }
+
+  file = io.create_new("{@staging()}/{agency}.csv", replacing: "{@current()}/{agency}.csv")
+  file.add(text)
+  file.sync()
+}
+
+fn OutputFolder.stage_unchanged(self, agency: Str) {
+  file_details.copy_with_times("{@current()}/{agency}.csv", "{@staging()}/{agency}.csv")
 }
 
 pub fn OutputFolder.save_report(self, text: Str) { io.save("{@top}/report.txt", text) }
