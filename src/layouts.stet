@@ -80,6 +80,8 @@ pub fn County.empty() -> County { County { layouts: Map() } }
 pub fn County.without(self, agencies: Set<Text>) -> County {
   var layouts = Map<Text, Layout>()
   for agency, layout in @layouts {
+    invariant every name, copied in layouts { @layouts.get(name) == copied }
+
     if not agencies.has(agency) { layouts[agency] = layout }
   }
 

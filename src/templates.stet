@@ -8,6 +8,8 @@ import ./channels { Channel, positions_per_zone }
 
 // The channels are in the order that they were written in.
 pub type Template { pub readonly channels: List<Channel> }
+  claim @channels.all_distinct(channel => channel.key)
+  claim every channel in @channels { @channels.count(other => other.zone == channel.zone) <= 16 }
 
 // Why a template can't be used, whatever the other agencies' templates say.
 pub type Flaw =
@@ -38,6 +40,9 @@ pub fn parse(text: Str) -> Template {
   var listed = List<Channel>(), zone_keys = Set<Text>(), channel_keys = Set<Text>()
   var current_zone: Text? = none
   for index, content in text.trim_prefix("\u{feff}").lines() {
+    invariant listed.all_distinct(channel => channel.key)
+    invariant every channel in listed { channel_keys.has(channel.key) }
+
     line = index + 1
     words = unicode.words(content)
     if words.is_empty() or words[0].starts_with("#") { continue }
