@@ -5,6 +5,9 @@ pub const positions_per_zone = 16
 
 pub type Position = Int where 1 <= it <= positions_per_zone
 
+// A position for each shared talkgroup, by its key.
+pub type Positions = Map<Text, Position>
+
 pub type Channel {
   pub readonly name: Text,
   // Two channels are the same one if their keys are equal, however each agency types the name.

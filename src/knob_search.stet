@@ -37,6 +37,8 @@ pub spec fn solves(positions: [Position], talkgroups: [Talkgroup]) -> Bool {
   }
 }
 
+pub spec fn has_given_up() -> Bool { find failed :gave_up }
+
 // Returns a position for each talkgroup. Coloring can take exponential time, so every dead end uses
 // up one unit of `patience`, and the search gives up when there's none left.
 pub fn find(talkgroups: [Talkgroup], edit patience: Size) -> List<Position> {

@@ -88,8 +88,30 @@ pub fn County.without(self, agencies: Set<Text>) -> County {
   County { layouts }
 }
 
+// `places` has where each of the county's shared talkgroups is, and nothing else.
+pub spec fn County.is_indexed_by(self, places: Map<Text, Place>) -> Bool {
+  (every _, layout in @layouts {
+    every slot in layout.slots {
+      if slot.channel.is_shared { places.get(slot.channel.key) == slot.place() }
+    }
+  }) and every key, place in places { @has_shared(key, place.zone, place.position) }
+}
+
+pub spec fn County.has_shared(self, key: Text, zone: Text, position: Position?) -> Bool {
+  any _, layout in @layouts {
+    any slot in layout.slots {
+      slot.channel.is_shared
+        and slot.channel.key == key
+        and slot.channel.zone == zone
+        and position == slot.position
+    }
+  }
+}
+
 // Returns where each shared talkgroup is, by its key.
 pub fn County.shared_places(self) -> Map<Text, Place> {
+  claim @is_indexed_by(result)
+
   var places = Map<Text, Place>()
   for _, layout in @layouts {
     for slot in layout.slots {

@@ -1,6 +1,8 @@
 // One zone's shared talkgroups across the county, and which of them have to move.
-import ./channels { Channel, Position }
-import ./knob_search { Talkgroup }
+part proofs/zones
+
+import ./channels { Channel, Position, Positions }
+import ./knob_search { Talkgroup, solves }
 import ./layouts { Place }
 
 // How many dead ends a search may meet. A count, unlike a time limit, gives the same answer on
@@ -20,23 +22,101 @@ pub type Zone {
   claim @keys.size == @talkgroups.size == @has_changed_zone.size == @carrier_counts.size
   claim every index in 0..@keys.size { @indexes.get(@keys[index]) == Size(index) }
   claim every key, index in @indexes { index < @keys.size and @keys[index] == key }
+  claim every talkgroup in @talkgroups { not (talkgroup.is_held and talkgroup.is_new) }
 
 pub fn Zone.new(name: Str) -> Zone { Zone { name } }
+
+// What it says of each talkgroup's past is what `previous` says.
+pub spec fn Zone.follows(self, previous: Map<Text, Place>) -> Bool {
+  every index in 0..@keys.size {
+    if previous.get(@keys[index]) is some(was) {
+      not @talkgroups[index].is_new
+        and @talkgroups[index].wanted == was.position
+        and @has_changed_zone[index] == (was.zone != @name)
+    } else {
+      @talkgroups[index].is_new
+    }
+  }
+}
+
+// One radio could have these positions. If its layout is kept, they have to be the previous ones.
+pub spec fn suit(
+  positions: Positions,
+  listed: [read Channel],
+  is_kept: Bool,
+  previous: Map<Text, Place>,
+) -> Bool {
+  every ours in listed {
+    if ours.is_shared {
+      positions.has(ours.key)
+        and (not is_kept or positions.get(ours.key) == previous.get(ours.key)?.position)
+        and every other in listed {
+          if other.is_shared and other.zone == ours.zone and other.key != ours.key {
+            positions.get(other.key) != positions.get(ours.key)
+          }
+        }
+    }
+  }
+}
+
+// The positions meet all that this zone has been told.
+pub spec fn Zone.allows(self, positions: Positions) -> Bool {
+  every index in 0..@keys.size {
+    positions.has(@keys[index])
+      and (not @talkgroups[index].is_held
+        or positions.get(@keys[index]) == @talkgroups[index].wanted)
+      and every other in @talkgroups[index].neighbors {
+        other < @keys.size and positions.get(@keys[other]) != positions.get(@keys[index])
+      }
+  }
+}
 
 // Adds the channels that one radio has in this zone.
 pub fn Zone.add(edit self, members: [read Channel], is_kept: Bool, previous: Map<Text, Place>) {
   proved require members.all_distinct(channel => channel.key)
+  proved require @follows(previous) and every channel in members { channel.zone == @name }
+  proved require every channel in members {
+    not is_kept or not channel.is_shared or previous.has(channel.key)
+  }
+
+  claim @follows(previous) and @name == old @name
+  claim every key: Text {
+    @indexes.has(key)
+      == ((old @indexes).has(key)
+        or any channel in members { channel.is_shared and channel.key == key })
+  }
+
+  claim every positions: Positions {
+    @allows(positions)
+      == ((old self).allows(positions) and suit(positions, members, is_kept, previous))
+  }
 
   var together = List<Size>()
   for offset, channel in members {
+    invariant @follows(previous) and @name == old @name
     invariant every other in together {
-      other < @keys.size and any earlier in members[..offset] { earlier.key == @keys[other] }
+      other < @keys.size
+        and any earlier in members[..offset] { earlier.is_shared and earlier.key == @keys[other] }
+    }
+
+    invariant every earlier in members[..offset] {
+      not earlier.is_shared or any other in together { @keys[other] == earlier.key }
+    }
+
+    invariant every key: Text {
+      @indexes.has(key)
+        == ((old @indexes).has(key)
+          or any earlier in members[..offset] { earlier.is_shared and earlier.key == key })
+    }
+
+    invariant every positions: Positions {
+      @allows(positions)
+        == ((old self).allows(positions) and suit(positions, members[..offset], is_kept, previous))
     }
 
     if not channel.is_shared { continue }
     index = @index_of(channel.key, Position(offset + 1), previous)
-    @carrier_counts[index] += 1
-    if is_kept { @talkgroups[index].is_held = true }
+    @add_carrier(index, is_kept)
     @keep_apart(index, together)
     together.push(index)
   }
@@ -44,7 +124,16 @@ pub fn Zone.add(edit self, members: [read Channel], is_kept: Bool, previous: Map
 
 // Adds the talkgroup if no radio so far has carried it.
 fn Zone.index_of(edit self, key: Str, listed_at: Position, previous: Map<Text, Place>) -> Size {
+  proved require @follows(previous)
+  claim @follows(previous) and @name == old @name
   claim result < @keys.size and @keys[result] == key and (old @keys).is_prefix_of(@keys)
+  claim every other: Text {
+    @indexes.has(other) == (other == key or (old @indexes).has(other))
+  }
+
+  claim every positions: Positions {
+    @allows(positions) == ((old self).allows(positions) and positions.has(key))
+  }
 
   if @indexes.get(key) is some(index) { return index }
   was = previous.get(key)
@@ -57,20 +146,110 @@ fn Zone.index_of(edit self, key: Str, listed_at: Position, previous: Map<Text, P
   @talkgroups.size - 1
 }
 
+fn Zone.add_carrier(edit self, index: Size, is_kept: Bool) {
+  proved require index < @keys.size and not (is_kept and @talkgroups[index].is_new)
+  claim @is_the_same_but_for_rules(old self)
+  claim every positions: Positions {
+    @allows(positions)
+      == ((old self).allows(positions)
+        and (not is_kept or positions.get(@keys[index]) == @talkgroups[index].wanted))
+  }
+
+  @carrier_counts[index] += 1
+  if is_kept { @talkgroups[index].is_held = true }
+}
+
 fn Zone.keep_apart(edit self, index: Size, others: [Size]) {
   proved require index < @keys.size
     and every other in others { other < @keys.size and other != index }
-  claim @keys == old @keys
+  claim @is_the_same_but_for_rules(old self)
+  claim every positions: Positions {
+    @allows(positions)
+      == ((old self).allows(positions)
+        and every other in others { positions.get(@keys[other]) != positions.get(@keys[index]) })
+  }
 
-  for other in others {
+  for at, other in others {
     invariant knob_search.is_graph(@talkgroups) and @talkgroups.size == @keys.size
+    invariant every first in 0..@keys.size {
+      @talkgroups[first]
+          == Talkgroup { ..(old @talkgroups)[first], neighbors: @talkgroups[first].neighbors }
+        and every second: Size {
+          @talkgroups[first].neighbors.has(second)
+            == ((old @talkgroups)[first].neighbors.has(second)
+              or (first == index and others[..at].has(second))
+              or (second == index and others[..at].has(Size(first))))
+        }
+    }
 
     @talkgroups[index].neighbors.push_unique(other)
     @talkgroups[other].neighbors.push_unique(index)
   }
 }
 
-pub fn Zone.solve(self) -> List<Position> {
+// The talkgroup was in this zone before, at the position that it's given.
+pub spec fn Zone.leaves(self, key: Text, positions: Positions, previous: Map<Text, Place>) -> Bool {
+  previous.get(key) is some(was) and was.zone == @name and positions.get(key) == was.position
+}
+
+// No other positions that the zone allows leave in place all that these do, and one more.
+pub spec fn Zone.is_least_moved(self, positions: Positions, previous: Map<Text, Place>) -> Bool {
+  every other: Positions {
+    if @allows(other) and every key, _ in @indexes {
+      not @leaves(key, positions, previous) or @leaves(key, other, previous)
+    } {
+      every key, _ in @indexes {
+        not @leaves(key, other, previous) or @leaves(key, positions, previous)
+      }
+    }
+  }
+}
+
+// Adds a position for each of the zone's talkgroups.
+pub fn Zone.place(self, edit positions: Positions, previous: ProofOnly<Map<Text, Place>>) {
+  proved require @follows(previous)
+  claim every key: Text {
+    @indexes.has(key) or positions.get(key) == (old positions).get(key)
+  }
+
+  claim if succeeds { @allows(positions) }
+  claim if succeeds and not knob_search.has_given_up() { @is_least_moved(positions, previous) }
+  claim if fails :impossible {
+    every other: Positions { not @allows(other) }
+  }
+
+  claim if fails :gave_up { knob_search.has_given_up() }
+
+  prove every other: Positions { not @allows(other) or solves(@as_list(other), @talkgroups) }
+  found = @solve()
+  for key, index in @indexes {
+    invariant every other: Text {
+      positions.get(other)
+        == if @indexes.get(other) is some(done) and not _rest.has(other) {
+          some(found[done])
+        } else {
+          (old positions).get(other)
+        }
+    }
+
+    positions[key] = found[index]
+  }
+
+  prove every index in 0..@keys.size { positions.get(@keys[index]) == found[index] }
+  prove if not knob_search.has_given_up() { @is_least_moved(positions, previous) } by {
+    least_moved_by_key(self, found, positions, previous)
+  }
+}
+
+fn Zone.solve(self) -> List<Position> {
+  claim if succeeds { solves(result, @talkgroups) }
+  claim if succeeds and not knob_search.has_given_up() { @has_no_needless_move(result) }
+  claim if fails :impossible {
+    every positions: List<Position> { not solves(positions, @talkgroups) }
+  }
+
+  claim if fails :gave_up { knob_search.has_given_up() }
+
   var patience: Size = patience_per_search
   unmoved = @talkgroups.map(each => Talkgroup { ..each, is_held: not each.is_new })
   knob_search.find(unmoved, edit patience) catch _ { @solve_by_moving() }
@@ -80,12 +259,24 @@ pub fn Zone.solve(self) -> List<Position> {
 // still fit. Those that most agencies carry go first, since moving one reprograms all their radios.
 // But those that come from another zone go last, since people have to learn them again anyway.
 fn Zone.solve_by_moving(self) -> List<Position> {
+  claim if succeeds { solves(result, @talkgroups) }
+  claim if succeeds and not knob_search.has_given_up() { @has_no_needless_move(result) }
+  claim if fails :impossible {
+    every positions: List<Position> { not solves(positions, @talkgroups) }
+  }
+
+  claim if fails :gave_up { knob_search.has_given_up() }
+
   var talkgroups = copy @talkgroups, patience: Size = patience_per_search
   var best = knob_search.find(talkgroups, edit patience)
   patience = patience_per_search
-  turns = @indexes.values().sorted_by(index => (@has_changed_zone[index], -@carrier_counts[index]))
-  for index in turns {
+  turns = @order_of_turns()
+  for at, index in turns {
+    invariant @only_holds(talkgroups, turns[..at]) and solves(best, talkgroups)
     invariant knob_search.is_graph(talkgroups)
+    invariant knob_search.has_given_up() or every done in turns[..at] {
+      not @is_settled(done) or talkgroups[done].is_held or @has_to_move(done, talkgroups)
+    }
 
     if talkgroups[index].is_new or talkgroups[index].is_held { continue }
     talkgroups[index].is_held = true
@@ -97,4 +288,18 @@ fn Zone.solve_by_moving(self) -> List<Position> {
   }
 
   best
+}
+
+fn Zone.order_of_turns(self) -> List<Size> {
+  claim every index in result { index < @talkgroups.size }
+  claim every index in 0..@talkgroups.size { result.has(Size(index)) }
+  claim every later in 0..result.size {
+    every earlier in 0..later {
+      not @has_changed_zone[result[earlier]] or @has_changed_zone[result[later]]
+    }
+  }
+
+  List
+    .filled_by(@talkgroups.size, index => Size(index))
+    .sorted_by(index => (@has_changed_zone[index], -@carrier_counts[index]))
 }

@@ -1,0 +1,85 @@
+// What it means for templates to fit, in the words of the rules. Only claims use this module, and
+// it doesn't use the code that they're about.
+import ./channels { Channel, Positions }
+import ./layouts { County, Layout }
+import ./templates { Template }
+
+// The accepted agencies are to carry their templates, and the others their previous layouts.
+pub spec data Lineup {
+  all_templates: Map<Text, Template>,
+  accepted: SpecSet<Text>,
+  previous: County,
+}
+
+pub spec fn Lineup.has(self, channel: Channel) -> Bool {
+  (any agency, template in @all_templates {
+    @accepted.has(agency) and template.channels.has(channel)
+  })
+    or any agency, layout in @previous.layouts {
+      not @accepted.has(agency) and any slot in layout.slots { slot.channel == channel }
+    }
+}
+
+// If one of them is a shared talkgroup, the other is the same one in the same zone, or another
+// channel altogether.
+pub spec fn are_compatible(ours: Channel, theirs: Channel) -> Bool {
+  ours.key != theirs.key or not ours.is_shared or (theirs.is_shared and theirs.zone == ours.zone)
+}
+
+pub spec fn Lineup.is_consistent(self) -> Bool {
+  every ours: Channel {
+    every theirs: Channel {
+      if @has(ours) and @has(theirs) { are_compatible(ours, theirs) }
+    }
+  }
+}
+
+// Each of the template's shared talkgroups has a position of its own in its zone.
+pub spec fn has_room(template: Template, positions: Positions) -> Bool {
+  every ours in template.channels {
+    if ours.is_shared {
+      positions.has(ours.key) and every other in template.channels {
+        if other.is_shared and other.zone == ours.zone and other.key != ours.key {
+          positions.get(other.key) != positions.get(ours.key)
+        }
+      }
+    }
+  }
+}
+
+pub spec fn is_at(layout: Layout, positions: Positions) -> Bool {
+  every slot in layout.slots {
+    if slot.channel.is_shared { positions.get(slot.channel.key) == slot.position }
+  }
+}
+
+pub spec fn Lineup.fits(self, positions: Positions) -> Bool {
+  (every agency, template in @all_templates {
+    not @accepted.has(agency) or has_room(template, positions)
+  })
+    and every agency, layout in @previous.layouts {
+      @accepted.has(agency) or is_at(layout, positions)
+    }
+}
+
+pub spec fn Lineup.is_impossible(self) -> Bool {
+  not @is_consistent() or every positions: Positions { not @fits(positions) }
+}
+
+// It's a shared talkgroup that's still carried, and is where people have learned to find it.
+pub spec fn Lineup.stays(self, channel: Channel, positions: Positions) -> Bool {
+  channel.is_shared
+    and @has(channel)
+    and @previous.has_shared(channel.key, channel.zone, positions.get(channel.key))
+}
+
+pub spec fn Lineup.keeps_as_many(self, positions: Positions, other: Positions) -> Bool {
+  every channel: Channel { not @stays(channel, other) or @stays(channel, positions) }
+}
+
+// No other positions that fit leave in place all the talkgroups that these do, and one more.
+pub spec fn Lineup.has_no_needless_move(self, positions: Positions) -> Bool {
+  every other: Positions {
+    if @fits(other) and @keeps_as_many(other, positions) { @keeps_as_many(positions, other) }
+  }
+}
