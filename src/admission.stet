@@ -1,14 +1,51 @@
 // Decides which templates to use when they don't all fit together.
-import ./channels { Channel, Position }
+part proofs/admission
+
+import ./channels { Channel, Positions }
+import ./knob_search { has_given_up }
 import ./layouts { County, Layout }
 import ./placement { Obstacle }
+import ./rules { Lineup }
 import ./templates { Template }
 
 // The positions suit every template that isn't refused, and every other agency's previous layout.
-pub data Decision { positions: Map<Text, Position>, refusals: Map<Text, Obstacle> = Map() }
+pub data Decision { positions: Positions, refusals: Map<Text, Obstacle> = Map() }
+
+// With this template too, the lineup would be impossible, unless the obstacle says that the search
+// gave up.
+pub spec fn is_justified(lineup: Lineup, agency: Text, obstacle: Obstacle, gave_up: Bool) -> Bool {
+  if obstacle.is_timeout() { gave_up } else { lineup.accepting(agency).is_impossible() }
+}
+
+pub spec fn Decision.is_right(
+  self,
+  all_templates: Map<Text, Template>,
+  previous: County,
+  gave_up: Bool,
+) -> Bool {
+  lineup = Lineup.of(all_templates, @refusals.keys(), previous)
+  lineup.is_consistent()
+    and lineup.fits(@positions)
+    and (gave_up or lineup.has_no_needless_move(@positions))
+    and every agency, obstacle in @refusals {
+      all_templates.get(agency) is some(template)
+        and not (previous.layouts.get(agency) is some(layout)
+          and rules.is_unchanged(template, layout))
+        and is_justified(lineup, agency, obstacle, gave_up)
+    }
+}
 
 pub fn decide(all_templates: Map<Text, Template>, previous: County) -> Decision {
+  claim result.is_right(all_templates, previous, has_given_up())
+  claim has_given_up()
+    or result.refusals.is_empty()
+    or Lineup.of(all_templates, [], previous).is_impossible()
+
   everyone = Set.of(all_templates.keys())
+  proof same_lineup(
+    lineup_of(all_templates, everyone, previous),
+    Lineup.of(all_templates, [], previous),
+  )
   positions = placement.place(all_templates, everyone, previous) catch _ {
     return admit_in_turn(all_templates, previous)
   }
@@ -18,25 +55,29 @@ pub fn decide(all_templates: Map<Text, Template>, previous: County) -> Decision 
 
 // Starts from the templates that haven't changed, so that an edit can't push one of them out.
 fn admit_in_turn(all_templates: Map<Text, Template>, previous: County) -> Decision {
-  var accepted = Set<Text>()
-  for agency, template in all_templates {
-    if previous.layouts.get(agency) is some(layout) and has_same_channels(template, layout) {
-      accepted.add(agency)
-    }
-  }
+  claim result.is_right(all_templates, previous, has_given_up())
 
-  var positions = placement.place(all_templates, accepted, previous) catch _ {
-    panic("the previous positions fit the templates that haven't changed")
-  }
-
-  partners = possible_partners(all_templates, accepted, previous)
+  unchanged = unchanged_agencies(all_templates, previous)
+  partners = possible_partners(all_templates, unchanged, previous)
+  turns = order_of_turns(all_templates, previous)
+  var accepted = copy unchanged, positions = previous.shared_positions()
+  proof unchanged_fit(lineup_of(all_templates, accepted, previous), positions)
 
   // Accepting a template frees what its old layout held, which may let in one that was refused.
-  turns = order_of_turns(all_templates, previous)
   loop {
-    count_before = accepted.size
-    var refusals = Map<Text, Obstacle>()
-    for agency in turns {
+    invariant accepted.has_all(unchanged) and every name in accepted { all_templates.has(name) }
+    invariant is_placed(lineup_of(all_templates, accepted, previous), positions, has_given_up())
+
+    var refusals = Map<Text, Obstacle>(), has_admitted = false
+    for at, agency in turns {
+      spec lineup = lineup_of(all_templates, accepted, previous)
+
+      invariant accepted.has_all(unchanged) and every name in accepted { all_templates.has(name) }
+      invariant is_placed(lineup, positions, has_given_up())
+      invariant has_admitted or are_justified(lineup, refusals, has_given_up())
+      invariant has_admitted or every name, _ in refusals { not accepted.has(name) }
+      invariant every done in turns[..at] { accepted.has(done) or refusals.has(done) }
+
       if accepted.has(agency) { continue }
       (wider, found) = admit(agency, all_templates, accepted, partners, previous) catch obstacle {
         refusals[agency] = obstacle
@@ -45,10 +86,36 @@ fn admit_in_turn(all_templates: Map<Text, Template>, previous: County) -> Decisi
 
       accepted = wider
       positions = found
+      has_admitted = true
     }
 
-    if accepted.size == count_before { return Decision { positions, refusals } }
+    if not has_admitted {
+      spec lineup = lineup_of(all_templates, accepted, previous)
+      prove every agency in turns { accepted.has(agency) or refusals.has(agency) }
+      prove every agency, _ in all_templates { turns.has(agency) }
+      prove every agency in unchanged { not refusals.has(agency) }
+      proof all_accounted_for(lineup, positions, refusals, has_given_up())
+      return Decision { positions, refusals }
+    }
   }
+}
+
+fn unchanged_agencies(all_templates: Map<Text, Template>, previous: County) -> Set<Text> {
+  claim every agency: Text {
+    result.has(agency)
+      == (all_templates.get(agency) is some(template)
+        and previous.layouts.get(agency) is some(layout)
+        and rules.is_unchanged(template, layout))
+  }
+
+  var unchanged = Set<Text>()
+  for agency, template in all_templates {
+    if previous.layouts.get(agency) is some(layout) and has_same_channels(template, layout) {
+      unchanged.add(agency)
+    }
+  }
+
+  unchanged
 }
 
 fn identity(channel: Channel) -> (Text, Text, Bool) {
@@ -56,6 +123,8 @@ fn identity(channel: Channel) -> (Text, Text, Bool) {
 }
 
 fn has_same_channels(template: Template, layout: Layout) -> Bool {
+  claim result == rules.is_unchanged(template, layout)
+
   Set.of(template.channels.map(identity))
     == Set.of(layout.slots.map(slot => identity(slot.channel)))
 }
@@ -67,6 +136,8 @@ fn possible_partners(
   unchanged: Set<Text>,
   previous: County,
 ) -> Set<Text> {
+  claim every agency in result { all_templates.has(agency) }
+
   var partners = Set.of(all_templates.keys().filter(agency => previous.layouts.has(agency)))
     .difference(unchanged)
 
@@ -88,6 +159,8 @@ fn possible_partners(
 // Agencies that have a layout go first. Then come those that conflict with the fewest others, so
 // that one template's typo doesn't become the standard for the rest.
 fn order_of_turns(all_templates: Map<Text, Template>, previous: County) -> List<Text> {
+  claim every agency: Text { result.has(agency) == all_templates.has(agency) }
+
   var by_key = Map<Str, List<read Channel>>()
   for _, template in all_templates {
     for channel in template.channels { by_key.get_or_insert(channel.key, []).push(channel) }
@@ -115,10 +188,36 @@ fn admit(
   accepted: Set<Text>,
   partners: Set<Text>,
   previous: County,
-) -> (Set<Text>, Map<Text, Position>) {
+) -> (Set<Text>, Positions) {
+  proved require all_templates.has(agency)
+  proved require every name in accepted { all_templates.has(name) }
+  proved require every name in partners { all_templates.has(name) }
+  claim if succeeds { result.0.has_all(accepted) and result.0.has(agency) }
+  claim if succeeds {
+    every name in result.0 { all_templates.has(name) }
+  }
+
+  claim if succeeds {
+    is_placed(lineup_of(all_templates, result.0, previous), result.1, has_given_up())
+  }
+
+  claim if fails obstacle {
+    is_justified(lineup_of(all_templates, accepted, previous), agency, obstacle, has_given_up())
+  }
+
   var group = copy accepted, first_obstacle: Obstacle? = none
   group.add(agency)
+  spec alone = lineup_of(all_templates, accepted, previous).accepting(agency)
+  proof same_lineup(lineup_of(all_templates, group, previous), alone)
   loop {
+    invariant group.has_all(accepted) and group.has(agency)
+    invariant every name in group { all_templates.has(name) }
+    invariant if first_obstacle is some(first) {
+      is_justified(lineup_of(all_templates, accepted, previous), agency, first, has_given_up())
+    } else {
+      lineup_of(all_templates, group, previous).is_impossible() == alone.is_impossible()
+    }
+
     positions = placement.place(all_templates, group, previous) catch obstacle {
       count_before = group.size
       for other, layout in previous.layouts {

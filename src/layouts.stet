@@ -1,6 +1,6 @@
 // One agency's layout, and the county's set of them. Neither can be made if it breaks the rules, so
 // whatever is handed one of them, such as the code that saves it, needn't check.
-import ./channels { Channel, Position }
+import ./channels { Channel, Position, Positions }
 
 pub data Slot { channel: Channel, position: Position }
 
@@ -15,7 +15,7 @@ pub fn Slot.common_place(self) -> Place? {
 }
 
 // No channel is there twice, and no two are at one position of a zone.
-spec fn has_no_repeats(slots: [Slot]) -> Bool {
+pub spec fn has_no_repeats(slots: [Slot]) -> Bool {
   every j in 0..slots.size {
     every i in 0..j {
       slots[i].channel.key != slots[j].channel.key
@@ -120,6 +120,18 @@ pub fn County.shared_places(self) -> Map<Text, Place> {
   }
 
   places
+}
+
+pub fn County.shared_positions(self) -> Positions {
+  claim every _, layout in @layouts {
+    every slot in layout.slots {
+      if slot.channel.is_shared { result.get(slot.channel.key) == slot.position }
+    }
+  }
+
+  var positions = Positions()
+  for key, place in @shared_places() { positions[key] = place.position }
+  positions
 }
 
 // This agency's layout has a channel somewhere else than an earlier one does.

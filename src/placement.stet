@@ -16,6 +16,8 @@ pub type Obstacle =
   | disagreement(List<Listing>)  // Every listing of a talkgroup whose zone or sharing differs.
   | no_positions(zone: Text, reason: NoPositions)
 
+pub spec fn Obstacle.is_timeout(self) -> Bool { self is :no_positions(_, :gave_up) }
+
 // What an agency's radios are to carry. A kept layout isn't rebuilt, so nothing in it can move.
 type Radio { agency: Str, channels: List<read Channel>, is_kept: Bool }
   claim @channels.all_distinct(channel => channel.key)
@@ -30,7 +32,9 @@ pub fn place(
   spec lineup = rules.Lineup { all_templates, accepted: SpecSet.of(accepted.keys()), previous }
   claim if succeeds { lineup.is_consistent() and lineup.fits(result) }
   claim if succeeds and not has_given_up() { lineup.has_no_needless_move(result) }
-  claim if fails and not has_given_up() { lineup.is_impossible() }
+  claim if fails obstacle {
+    if obstacle.is_timeout() { has_given_up() } else { lineup.is_impossible() }
+  }
 
   radios = radios_of(all_templates, accepted, previous)
   proof same_channels(radios, lineup)
@@ -75,8 +79,12 @@ fn place_zones(radios: [Radio], previous: Map<Text, Place>) -> Positions {
   proved require are_consistent(radios) and are_known(radios, previous)
   claim if succeeds { suit_all(result, radios, previous) }
   claim if succeeds and not has_given_up() { is_least_moved(result, radios, previous) }
-  claim if fails and not has_given_up() {
-    every other: Positions { not suit_all(other, radios, previous) }
+  claim if fails obstacle {
+    if obstacle.is_timeout() {
+      has_given_up()
+    } else {
+      every other: Positions { not suit_all(other, radios, previous) }
+    }
   }
 
   by_name = shared_zones(radios, previous)

@@ -11,6 +11,23 @@ pub spec data Lineup {
   previous: County,
 }
 
+// Every template is accepted, except for those that are refused.
+pub spec fn Lineup.of(
+  all_templates: Map<Text, Template>,
+  refused: [Text],
+  previous: County,
+) -> Lineup {
+  Lineup {
+    all_templates,
+    accepted: SpecSet.of(all_templates.keys()).difference(SpecSet.of(refused)),
+    previous,
+  }
+}
+
+pub spec fn Lineup.accepting(self, agency: Text) -> Lineup {
+  Lineup { ..self, accepted: @accepted.with_key(agency) }
+}
+
 pub spec fn Lineup.has(self, channel: Channel) -> Bool {
   (any agency, template in @all_templates {
     @accepted.has(agency) and template.channels.has(channel)
@@ -82,4 +99,18 @@ pub spec fn Lineup.has_no_needless_move(self, positions: Positions) -> Bool {
   every other: Positions {
     if @fits(other) and @keeps_as_many(other, positions) { @keeps_as_many(positions, other) }
   }
+}
+
+spec fn is_same_channel(first: Channel, second: Channel) -> Bool {
+  first.key == second.key and first.zone == second.zone and first.is_shared == second.is_shared
+}
+
+// The template lists just the channels that the layout has, in whatever order or spelling.
+pub spec fn is_unchanged(template: Template, layout: Layout) -> Bool {
+  (every channel in template.channels {
+    any slot in layout.slots { is_same_channel(slot.channel, channel) }
+  })
+    and every slot in layout.slots {
+      any channel in template.channels { is_same_channel(slot.channel, channel) }
+    }
 }
