@@ -17,26 +17,31 @@ pub spec fn is_justified(lineup: Lineup, agency: Text, obstacle: Obstacle, gave_
   if obstacle.is_timeout() { gave_up } else { lineup.accepting(agency).is_impossible() }
 }
 
-pub spec fn Decision.is_right(
+// What's accepted fits, and only templates that have changed are refused.
+pub spec fn Decision.is_sound(self, all_templates: Map<Text, Template>, previous: County) -> Bool {
+  lineup = Lineup.of(all_templates, @refusals.keys(), previous)
+  lineup.is_consistent() and lineup.fits(@positions) and every agency, _ in @refusals {
+    all_templates.get(agency) is some(template)
+      and not (previous.layouts.get(agency) is some(layout)
+        and rules.is_unchanged(template, layout))
+  }
+}
+
+// Nothing is moved or refused without need, unless a search gave up.
+pub spec fn Decision.is_fair(
   self,
   all_templates: Map<Text, Template>,
   previous: County,
   gave_up: Bool,
 ) -> Bool {
   lineup = Lineup.of(all_templates, @refusals.keys(), previous)
-  lineup.is_consistent()
-    and lineup.fits(@positions)
-    and (gave_up or lineup.has_no_needless_move(@positions))
-    and every agency, obstacle in @refusals {
-      all_templates.get(agency) is some(template)
-        and not (previous.layouts.get(agency) is some(layout)
-          and rules.is_unchanged(template, layout))
-        and is_justified(lineup, agency, obstacle, gave_up)
-    }
+  (gave_up or lineup.has_no_needless_move(@positions))
+    and every agency, obstacle in @refusals { is_justified(lineup, agency, obstacle, gave_up) }
 }
 
 pub fn decide(all_templates: Map<Text, Template>, previous: County) -> Decision {
-  claim result.is_right(all_templates, previous, has_given_up())
+  claim result.is_sound(all_templates, previous)
+  claim result.is_fair(all_templates, previous, has_given_up())
   claim has_given_up()
     or result.refusals.is_empty()
     or Lineup.of(all_templates, [], previous).is_impossible()
@@ -55,7 +60,8 @@ pub fn decide(all_templates: Map<Text, Template>, previous: County) -> Decision 
 
 // Starts from the templates that haven't changed, so that an edit can't push one of them out.
 fn admit_in_turn(all_templates: Map<Text, Template>, previous: County) -> Decision {
-  claim result.is_right(all_templates, previous, has_given_up())
+  claim result.is_sound(all_templates, previous)
+  claim result.is_fair(all_templates, previous, has_given_up())
 
   unchanged = unchanged_agencies(all_templates, previous)
   partners = possible_partners(all_templates, unchanged, previous)
@@ -66,16 +72,20 @@ fn admit_in_turn(all_templates: Map<Text, Template>, previous: County) -> Decisi
   // Accepting a template frees what its old layout held, which may let in one that was refused.
   loop {
     invariant accepted.has_all(unchanged) and every name in accepted { all_templates.has(name) }
-    invariant is_placed(lineup_of(all_templates, accepted, previous), positions, has_given_up())
+    invariant is_placed(lineup_of(all_templates, accepted, previous), positions)
+    invariant has_given_up()
+      or lineup_of(all_templates, accepted, previous).has_no_needless_move(positions)
 
     var refusals = Map<Text, Obstacle>(), has_admitted = false
     for at, agency in turns {
       spec lineup = lineup_of(all_templates, accepted, previous)
 
       invariant accepted.has_all(unchanged) and every name in accepted { all_templates.has(name) }
-      invariant is_placed(lineup, positions, has_given_up())
+      invariant is_placed(lineup, positions)
+      invariant has_given_up() or lineup.has_no_needless_move(positions)
       invariant has_admitted or are_justified(lineup, refusals, has_given_up())
-      invariant has_admitted or every name, _ in refusals { not accepted.has(name) }
+      invariant has_admitted
+        or every name, _ in refusals { all_templates.has(name) and not accepted.has(name) }
       invariant every done in turns[..at] { accepted.has(done) or refusals.has(done) }
 
       if accepted.has(agency) { continue }
@@ -94,7 +104,7 @@ fn admit_in_turn(all_templates: Map<Text, Template>, previous: County) -> Decisi
       prove every agency in turns { accepted.has(agency) or refusals.has(agency) }
       prove every agency, _ in all_templates { turns.has(agency) }
       prove every agency in unchanged { not refusals.has(agency) }
-      proof all_accounted_for(lineup, positions, refusals, has_given_up())
+      proof all_accounted_for(lineup, positions, refusals)
       return Decision { positions, refusals }
     }
   }
@@ -198,7 +208,11 @@ fn admit(
   }
 
   claim if succeeds {
-    is_placed(lineup_of(all_templates, result.0, previous), result.1, has_given_up())
+    is_placed(lineup_of(all_templates, result.0, previous), result.1)
+  }
+
+  claim if succeeds and not has_given_up() {
+    lineup_of(all_templates, result.0, previous).has_no_needless_move(result.1)
   }
 
   claim if fails obstacle {

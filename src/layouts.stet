@@ -63,7 +63,7 @@ spec fn agree(first: Layout, second: Layout) -> Bool {
   }
 }
 
-spec fn all_agree(layouts: Map<Text, Layout>) -> Bool {
+pub spec fn all_agree(layouts: Map<Text, Layout>) -> Bool {
   every _, first in layouts {
     every _, second in layouts { agree(first, second) }
   }

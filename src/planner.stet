@@ -1,8 +1,12 @@
 // Works out every agency's next layout, from the templates and the previous layouts.
-import ./admission
-import ./channels { Channel, Position, positions_per_zone }
+part proofs/planner
+
+import ./admission { Decision }
+import ./channels { Channel, Position, Positions, positions_per_zone }
+import ./knob_search { has_given_up }
 import ./layouts { County, Layout, Slot }
 import ./placement { Obstacle }
+import ./rules { Lineup }
 import ./templates { Template }
 
 pub data Plan { county: County, refusals: Map<Text, Obstacle> }
@@ -26,30 +30,116 @@ pub fn plan(all_templates: Map<Text, Template>, previous: County) -> Plan {
     }
   }
 
-  decision = admission.decide(all_templates, previous)
-  var next = copy previous.layouts
-  for agency, template in all_templates {
-    if not decision.refusals.has(agency) { next[agency] = lay_out(template, decision.positions) }
+  // Rule 4: a template that hasn't changed is never refused.
+  claim every agency, template in all_templates {
+    if previous.layouts.get(agency) is some(layout) and rules.is_unchanged(template, layout) {
+      not result.refusals.has(agency)
+    }
   }
 
+  // A template is only refused if it can't fit with the others that were used, wherever their
+  // talkgroups are put, or else as one whose search gave up.
+  claim every agency, obstacle in result.refusals {
+    if obstacle.is_timeout() {
+      has_given_up()
+    } else {
+      Lineup.of(all_templates, result.refusals.keys(), previous).accepting(agency).is_impossible()
+    }
+  }
+
+  // If the templates all fit together, they're all used.
+  claim has_given_up()
+    or result.refusals.is_empty()
+    or Lineup.of(all_templates, [], previous).is_impossible()
+
+  // Rule 5: no shared talkgroup moves that could have stayed along with those that did.
+  claim has_given_up() or any positions: Positions {
+    (every _, layout in result.county.layouts { rules.is_at(layout, positions) })
+      and Lineup.of(all_templates, result.refusals.keys(), previous).has_no_needless_move(positions)
+  }
+
+  // Rule 1: the layouts always pass the county's check.
+  claim County.of never failed
+
+  decision = admission.decide(all_templates, previous)
+  spec lineup = Lineup.of(all_templates, decision.refusals.keys(), previous)
+  prove decision.is_sound(all_templates, previous)
+  prove decision.is_fair(all_templates, previous, has_given_up())
+  prove lineup.is_consistent() and lineup.fits(decision.positions)
+  prove every agency, template in all_templates {
+    decision.refusals.has(agency) or rules.has_room(template, decision.positions)
+  }
+
+  next = next_layouts(all_templates, decision, previous)
+  proof layouts_agree(next, all_templates, decision, previous)
   county = County.of(next) catch _ { panic("a shared talkgroup was given two places") }
   Plan { county, refusals: decision.refusals }
 }
 
+fn next_layouts(
+  all_templates: Map<Text, Template>,
+  decision: Decision,
+  previous: County,
+) -> Map<Text, Layout> {
+  proved require every agency, template in all_templates {
+    decision.refusals.has(agency) or rules.has_room(template, decision.positions)
+  }
+
+  claim every agency: Text {
+    is_laid_out(result.get(agency), agency, all_templates, decision, previous)
+  }
+
+  var next = copy previous.layouts
+  for agency, template in all_templates {
+    invariant every name: Text {
+      if _rest.has(name) {
+        next.get(name) == previous.layouts.get(name)
+      } else {
+        is_laid_out(next.get(name), name, all_templates, decision, previous)
+      }
+    }
+
+    if not decision.refusals.has(agency) { next[agency] = lay_out(template, decision.positions) }
+  }
+
+  next
+}
+
 // The agency's own channels fill the positions that are left over, in the template's order.
-fn lay_out(template: Template, shared_positions: Map<Text, Position>) -> Layout {
-  claim carries(result.slots, template.channels)
+fn lay_out(template: Template, shared_positions: Positions) -> Layout {
+  proved require rules.has_room(template, shared_positions)
+  claim carries(result.slots, template.channels) and rules.is_at(result, shared_positions)
+
+  // Rule 2: the slots always pass the layout's check.
+  claim every Layout.of(_) returned layout { layout is not none }
 
   var taken = Set<(Str, Position)>()
-  for channel in template.channels {
+  for at, channel in template.channels {
+    invariant is_taken_by(taken, template.channels, shared_positions, at, [])
+
     if channel.is_shared { taken.add((channel.zone, shared_positions[channel.key])) }
   }
 
   var slots = List<Slot>()
-  for channel in template.channels {
+  for at, channel in template.channels {
+    invariant carries(slots, template.channels[..at]) and layouts.has_no_repeats(slots)
+    invariant is_taken_by(taken, template.channels, shared_positions, template.channels.size, slots)
+    invariant every slot in slots {
+      if slot.channel.is_shared {
+        shared_positions.get(slot.channel.key) == slot.position
+      } else {
+        every other in template.channels {
+          not other.is_shared
+            or other.zone != slot.channel.zone
+            or shared_positions.get(other.key) != slot.position
+        }
+      }
+    }
+
     position = if channel.is_shared {
       shared_positions[channel.key]
     } else {
+      proof one_is_free(taken, template, shared_positions, slots)
       first_free(channel.zone, taken)
     }
 
@@ -61,6 +151,10 @@ fn lay_out(template: Template, shared_positions: Map<Text, Position>) -> Layout 
 }
 
 fn first_free(zone: Str, taken: Set<(Str, Position)>) -> Position {
+  proved require any position: Position { not taken.has((zone, position)) }
+  claim never panics
+  claim not taken.has((zone, result))
+
   for position in 1..=positions_per_zone {
     if not taken.has((zone, position)) { return position }
   }

@@ -17,6 +17,10 @@ pub spec fn Lineup.of(
   refused: [Text],
   previous: County,
 ) -> Lineup {
+  claim every agency: Text {
+    result.accepted.has(agency) == (all_templates.has(agency) and not refused.has(agency))
+  }
+
   Lineup {
     all_templates,
     accepted: SpecSet.of(all_templates.keys()).difference(SpecSet.of(refused)),

@@ -11,41 +11,30 @@ spec fn lineup_of(
   Lineup { all_templates, accepted: SpecSet.of(accepted.keys()), previous }
 }
 
-spec fn is_placed(lineup: Lineup, positions: Positions, gave_up: Bool) -> Bool {
-  lineup.is_consistent()
-    and lineup.fits(positions)
-    and (gave_up or lineup.has_no_needless_move(positions))
+spec fn is_placed(lineup: Lineup, positions: Positions) -> Bool {
+  lineup.is_consistent() and lineup.fits(positions)
 }
 
 spec fn are_justified(lineup: Lineup, refusals: Map<Text, Obstacle>, gave_up: Bool) -> Bool {
-  every agency, obstacle in refusals {
-    lineup.all_templates.has(agency)
-      and not lineup.accepted.has(agency)
-      and is_justified(lineup, agency, obstacle, gave_up)
-  }
+  every agency, obstacle in refusals { is_justified(lineup, agency, obstacle, gave_up) }
 }
 
 // Once each template is either accepted or refused, the refusals alone describe the lineup.
-proof fn all_accounted_for(
-  lineup: Lineup,
-  positions: Positions,
-  refusals: Map<Text, Obstacle>,
-  gave_up: Bool,
-) {
-  require is_placed(lineup, positions, gave_up), are_justified(lineup, refusals, gave_up)
+proof fn all_accounted_for(lineup: Lineup, positions: Positions, refusals: Map<Text, Obstacle>) {
   require every agency: Text {
-    lineup.all_templates.has(agency) == (lineup.accepted.has(agency) or refusals.has(agency))
+    lineup.accepted.has(agency) == (lineup.all_templates.has(agency) and not refusals.has(agency))
   }
 
   spec outcome = Lineup.of(lineup.all_templates, refusals.keys(), lineup.previous)
-  claim is_placed(outcome, positions, gave_up) and are_justified(outcome, refusals, gave_up)
-
-  same_lineup(lineup, outcome)
-  prove every agency, _ in refusals {
+  claim is_placed(outcome, positions) == is_placed(lineup, positions)
+  claim outcome.has_no_needless_move(positions) == lineup.has_no_needless_move(positions)
+  claim every agency, _ in refusals {
     lineup.accepting(agency).is_impossible() == outcome.accepting(agency).is_impossible()
   } by {
     same_lineup(lineup.accepting(agency), outcome.accepting(agency))
   }
+
+  same_lineup(lineup, outcome)
 }
 
 // The order in which agencies were accepted makes no difference.

@@ -1,0 +1,116 @@
+// Why the planned layouts always pass their checks.
+part of planner
+
+// The agency has its template at the decided positions, or else its previous layout, if any.
+spec fn is_laid_out(
+  next: Layout?,
+  agency: Text,
+  all_templates: Map<Text, Template>,
+  decision: Decision,
+  previous: County,
+) -> Bool {
+  if all_templates.get(agency) is some(template) and not decision.refusals.has(agency) {
+    next is some(layout)
+      and carries(layout.slots, template.channels)
+      and rules.is_at(layout, decision.positions)
+  } else {
+    next == previous.layouts.get(agency)
+  }
+}
+
+proof fn layouts_agree(
+  next: Map<Text, Layout>,
+  all_templates: Map<Text, Template>,
+  decision: Decision,
+  previous: County,
+) {
+  spec lineup = Lineup.of(all_templates, decision.refusals.keys(), previous)
+
+  require lineup.is_consistent(), lineup.fits(decision.positions)
+  require every agency: Text {
+    is_laid_out(next.get(agency), agency, all_templates, decision, previous)
+  }
+
+  claim every _, layout in next { rules.is_at(layout, decision.positions) }
+  claim layouts.all_agree(next)
+
+  prove every agency, layout in next {
+    rules.is_at(layout, decision.positions)
+      and every slot in layout.slots { lineup.has(slot.channel) }
+  } by {
+    prove is_laid_out(layout, agency, all_templates, decision, previous)
+    prove lineup.accepted.has(agency)
+      == (all_templates.has(agency) and not decision.refusals.has(agency))
+  }
+}
+
+// Where the template's channel at this index is so far, or 0 if it has no position yet.
+spec fn position_at(listed: [Channel], shared_positions: Positions, slots: [Slot], at: Int) -> Int {
+  if not 0 <= at < listed.size { return 0 }
+  if listed[at].is_shared {
+    position = shared_positions.get(listed[at].key) else return 0
+    return position
+  }
+
+  if at < slots.size { Int(slots[at].position) } else { 0 }
+}
+
+// `taken` has just the places of the slots, and of the shared talkgroups among the first `count`.
+spec fn is_taken_by(
+  taken: Set<(Str, Position)>,
+  listed: [Channel],
+  shared_positions: Positions,
+  count: Int,
+  slots: [Slot],
+) -> Bool {
+  count <= listed.size and every zone: Text {
+    every position: Position {
+      taken.has((zone, position)) == any at in 0..count {
+        listed[at].zone == zone and position_at(listed, shared_positions, slots, at) == position
+      }
+    }
+  }
+}
+
+// If all sixteen positions were taken, then with the next channel the zone would have seventeen.
+proof fn one_is_free(
+  taken: Set<(Str, Position)>,
+  template: Template,
+  shared_positions: Positions,
+  slots: [Slot],
+) {
+  spec listed = template.channels
+
+  require slots.size < listed.size, not listed[slots.size].is_shared
+  require is_taken_by(taken, listed, shared_positions, listed.size, slots)
+
+  claim any position: Position { not taken.has((listed[slots.size].zone, position)) }
+
+  spec zone = listed[slots.size].zone
+  if every position: Position { taken.has((zone, position)) } {
+    spec used = positions_in(listed, shared_positions, slots, zone, listed.size)
+    prove every number in 1..17 { taken.has((zone, Position(number))) and used.has(number) }
+    prove used.has(position_at(listed, shared_positions, slots, slots.size))
+    pigeonhole(range_list(0, 17), number => number, used)
+  }
+}
+
+// Where each of a zone's channels is so far, among the template's first `count`.
+spec fn positions_in(
+  listed: [Channel],
+  shared_positions: Positions,
+  slots: [Slot],
+  zone: Text,
+  count: Int,
+) -> [Int] {
+  require 0 <= count <= listed.size
+  claim result.size == listed[..count].count(other => other.zone == zone)
+  claim every at in 0..count {
+    listed[at].zone != zone or result.has(position_at(listed, shared_positions, slots, at))
+  }
+
+  if count == 0 { return [] }
+  earlier = positions_in(listed, shared_positions, slots, zone, count - 1)
+  if listed[count - 1].zone != zone { return earlier }
+  earlier + [position_at(listed, shared_positions, slots, count - 1)]
+}
