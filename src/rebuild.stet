@@ -55,6 +55,15 @@ fn update_in_isolation(templates: Path, output: OutputFolder) -> Outcome {
 
 // The templates are read under the output's lock, so an older reading can't replace a newer one.
 fn update(templates: Path, output: OutputFolder) -> Outcome {
+  // What's published is the plan for the templates and layouts that were just read.
+  claim before OutputFolder.publish(_, was, next) {
+    last OutputFolder.load(_) returned loaded
+      and last template_folder.read_all(_) returned found
+      and last planner.plan(given, before_plan) returned made
+      and identical((given, before_plan), (found.templates, loaded))
+      and identical((was, next), (loaded, made.county))
+  }
+
   previous = output.load()
   contents = template_folder.read_all(templates)
   plan = planner.plan(contents.templates, previous)
