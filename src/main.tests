@@ -1,8 +1,10 @@
 // These tests run the real main on a simulated machine.
 import server/scenarios {
-  check_all_or_nothing, check_concurrent, read_file, remove_file, run_command, write_file,
+  check_all_or_nothing, check_concurrent, read_file, remove_file, run_command, start_command,
+  write_file,
 }
 import sim
+import tasks
 import ./samples { template_text }
 
 const once = "--once in out"
@@ -24,6 +26,13 @@ fn rows(agency: Str) -> Text? {
 }
 
 fn report_has(text: Str) -> Bool { read_file("out/report.txt")?.contains(text) == true }
+
+fn watch_for(time: Duration) {
+  keeper = start_command("in out")
+  _ = tasks.sleep(time)
+  keeper.signal(:kill)
+  _ = keeper.wait_for_exit(1s)
+}
 
 const first_fire = "Interop,1,Staging,no Interop,2,IOP1,yes Interop,3,IOP2,yes"
 
@@ -110,6 +119,26 @@ test "a template that's saved while it's being read isn't used, and keeps its la
       "{first_fire}, reported",
       "Interop,1,Staging,no Interop,2,IOP1,yes",
     ]
+  })
+}
+
+test "a save is picked up, whatever the watcher is doing just then" with scenarios {
+  with_county(() => {
+    for operation in 1..1000 {
+      save_template("fire", "Interop: Was{operation}")
+      ((), save) = sim.pause_at_file_operation(
+        operation,
+        1m,
+        () => watch_for(1s),
+        _ => save_template("fire", "Interop: Now{operation}"),
+      )
+
+      expect rows("fire") == "Interop,1,{if save is none { "Was" } else { "Now" }}{operation},no"
+      if save is none {
+        expect operation > 20  // So the saves did fall within a rebuild.
+        break
+      }
+    }
   })
 }
 

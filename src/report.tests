@@ -44,3 +44,5 @@ test "a template that leaves no common positions is told which zone" {
   expect report_for(contents, [("fire", "Z: *A=1"), ("roads", "Z: *B=1")])
     .contains("ems (no layout): the shared talkgroups in zone \"Z\" can't all have positions")
 }
+
+expect explain("ems", :no_positions("Z", :gave_up)).contains("in zone \"Z\" took too long")

@@ -17,6 +17,35 @@ test "a file from a Windows editor, with tabs and capitals, reads the same" {
     == [Channel("IOP 1", "Mutual Aid", true)]
 }
 
+type Line = zone | shared | channel | comment | blank
+
+test "every channel that's written is read, whatever is around it" (lines: [Line; 60]) {
+  var text = "zone Z\n", zone = "Z", expected = List<Channel>()
+  for number, line in lines {
+    is_full = expected.count(channel => channel.zone == zone) == 16
+    if line == :zone or is_full {
+      zone = "Z {number}"
+      text.add("zone {zone}\n")
+    }
+
+    match line {
+      :shared | :channel => {
+        text.add("{line.name} C {number}\n")
+        expected.push(Channel("C {number}", zone, is_shared: line == :shared))
+      }
+      :comment => text.add("# channel C {number}\n")
+      :blank => text.add("\n")
+      :zone => {}
+    }
+  }
+
+  if expected.is_empty() {
+    expect parse(text) fails Flaw.no_channels
+  } else {
+    expect parse(text).channels == expected
+  }
+}
+
 test "a zone holds sixteen channels and no more" {
   expect parse(zone_of(16)).channels.size == 16
   expect parse(zone_of(17)) fails Flaw.crowded_zone("A", 17)
