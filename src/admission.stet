@@ -225,7 +225,6 @@ fn admit(
   proof same_lineup(lineup_of(all_templates, group, previous), alone)
   loop {
     invariant group.has_all(accepted) and group.has(agency)
-    invariant every name in group { all_templates.has(name) }
     invariant if first_obstacle is some(first) {
       is_justified(lineup_of(all_templates, accepted, previous), agency, first, has_given_up())
     } else {

@@ -54,7 +54,6 @@ pub fn find(talkgroups: [Talkgroup], edit patience: Size) -> List<Position> {
 
   var search = Search.new(talkgroups)
   for index, talkgroup in talkgroups {
-    invariant search.talkgroups == talkgroups and search.is_sound()
     invariant every other in 0..talkgroups.size {
       search.placed()[other]
         == if other < index and talkgroups[other].is_held {
@@ -162,7 +161,6 @@ fn Search.place_the_rest(edit self, edit patience: Size) -> Bool {
     invariant @is_sound() and @talkgroups == old @talkgroups and @placed() == start
     invariant every failed in tried { is_dead_end(@talkgroups, start, index, failed) }
     invariant every failed in choices[..at] { is_dead_end(@talkgroups, start, index, failed) }
-    invariant every failed in tried { is_open(@talkgroups, start, index, failed) }
 
     if tried.first_where(failed => @are_interchangeable(failed, position)) is some(failed) {
       proof dead_end_carries_over(@talkgroups, start, index, failed, position)
@@ -236,7 +234,6 @@ fn Search.are_interchangeable(self, first: Position, second: Position) -> Bool {
         == is_open(@talkgroups, @placed(), index, second)
   } by {
     zero_means_open(self, index, first)
-    zero_means_open(self, index, second)
   }
 
   @nodes.all(node => {

@@ -58,9 +58,6 @@ fn to_csv(table: [List<Text>]) -> Text {
 
   var writer = csv.Writer.for_programs(',', line_ending: :lf)
   for at, row in table {
-    invariant csv.is_written_table(writer.pending_text(), table[..at], ',', false)
-    invariant not writer.escapes_formulas() and writer.separator_byte() == ','
-
     spec before = writer.pending_text()
     writer.write_row(row)
     proof csv.written_table_grows(writer.pending_text(), before, table, at, writer)

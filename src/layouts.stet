@@ -160,7 +160,6 @@ pub fn County.of(take layouts: Map<Text, Layout>) -> County {
 
     for at, slot in layout.slots {
       invariant is_recorded(layout.slots[..at], places)
-      invariant comes_from(places, layouts)
 
       if places.get_or_insert(slot.channel.key, slot.common_place()) != slot.common_place() {
         fail Mismatch { agency, channel: slot.channel.name }

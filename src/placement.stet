@@ -122,10 +122,8 @@ fn disputed_key(radios: [Radio]) -> Text? {
   var first_seen = Map<Str, read Channel>()
   for at, radio in radios {
     invariant every key, first in first_seen { first.key == key and is_on(first, radios) }
-    invariant every done in radios[..at] { match_first(done.channels, first_seen) }
 
     for offset, channel in radio.channels {
-      invariant every key, first in first_seen { first.key == key and is_on(first, radios) }
       invariant every done in radios[..at] { match_first(done.channels, first_seen) }
       invariant match_first(radio.channels[..offset], first_seen)
 
@@ -150,13 +148,7 @@ fn shared_zones(radios: [Radio], previous: Map<Text, Place>) -> Map<Text, Zone> 
   claim describe(result, radios, previous)
 
   var by_name = Map<Text, Zone>()
-  for at, radio in radios {
-    invariant describe(by_name, radios[..at], previous)
-
-    spec before = by_name
-    add_radio(edit by_name, radio, previous)
-    proof one_more_radio(before, by_name, radios, at, previous)
-  }
+  for radio in radios { add_radio(edit by_name, radio, previous) }
 
   by_name
 }

@@ -63,12 +63,7 @@ pub fn plan(all_templates: Map<Text, Template>, previous: County) -> Plan {
 
   decision = admission.decide(all_templates, previous)
   spec lineup = Lineup.of(all_templates, decision.refusals.keys(), previous)
-  prove decision.is_sound(all_templates, previous)
-  prove decision.is_fair(all_templates, previous, has_given_up())
   prove lineup.is_consistent() and lineup.fits(decision.positions)
-  prove every agency, template in all_templates {
-    decision.refusals.has(agency) or rules.has_room(template, decision.positions)
-  }
 
   next = next_layouts(all_templates, decision, previous)
   proof layouts_agree(next, all_templates, decision, previous)

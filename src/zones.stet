@@ -93,7 +93,6 @@ pub fn Zone.add(edit self, members: [read Channel], is_kept: Bool, previous: Map
 
   var together = List<Size>()
   for offset, channel in members {
-    invariant @follows(previous) and @name == old @name
     invariant every other in together {
       other < @keys.size
         and any earlier in members[..offset] { earlier.is_shared and earlier.key == @keys[other] }
@@ -101,12 +100,6 @@ pub fn Zone.add(edit self, members: [read Channel], is_kept: Bool, previous: Map
 
     invariant every earlier in members[..offset] {
       not earlier.is_shared or any other in together { @keys[other] == earlier.key }
-    }
-
-    invariant every key: Text {
-      @indexes.has(key)
-        == ((old @indexes).has(key)
-          or any earlier in members[..offset] { earlier.is_shared and earlier.key == key })
     }
 
     invariant every positions: Positions {
@@ -273,7 +266,6 @@ fn Zone.solve_by_moving(self) -> List<Position> {
   turns = @order_of_turns()
   for at, index in turns {
     invariant @only_holds(talkgroups, turns[..at]) and solves(best, talkgroups)
-    invariant knob_search.is_graph(talkgroups)
     invariant knob_search.has_given_up() or every done in turns[..at] {
       not @is_settled(done) or talkgroups[done].is_held or @has_to_move(done, talkgroups)
     }

@@ -49,8 +49,6 @@ proof fn same_lineup(first: Lineup, second: Lineup) {
     first.has_no_needless_move(positions) == second.has_no_needless_move(positions)
   }
 
-  prove every channel: Channel { first.has(channel) == second.has(channel) }
-  prove every positions: Positions { first.fits(positions) == second.fits(positions) }
   prove every positions: Positions {
     every other: Positions {
       first.keeps_as_many(positions, other) == second.keeps_as_many(positions, other)

@@ -99,12 +99,7 @@ proof fn tallies_follow(talkgroups: [Talkgroup], placed: [Position?], moved: Int
   }
 
   spec last = placed.size - 1
-  if moved < last {
-    tallies_follow(talkgroups, placed[..last], moved, to)
-    prove placed.with_item_at(moved, to)[..last] == placed[..last].with_item_at(moved, to)
-  } else {
-    prove placed.with_item_at(moved, to)[..last] == placed[..last]
-  }
+  if moved < last { tallies_follow(talkgroups, placed[..last], moved, to) }
 }
 
 // Every talkgroup is placed, and those that were before haven't moved.
@@ -151,7 +146,6 @@ proof fn all_dead_ends(talkgroups: [Talkgroup], placed: [Position?], index: Int)
   prove every positions: List<Position> { not finishes(positions, talkgroups, placed) } by {
     if finishes(positions, talkgroups, placed) {
       prove is_open(talkgroups, placed, index, positions[index])
-      prove finishes(positions, talkgroups, placed.with_item_at(index, some(positions[index])))
     }
   }
 }
@@ -240,9 +234,10 @@ proof fn trading_finishes(
   require are_alike(talkgroups, placed, first, second)
   claim finishes(traded(positions, placed, first, second), talkgroups, placed)
 
-  spec other = traded(positions, placed, first, second)
-  prove every index in 0..placed.size { is_open(talkgroups, placed, index, positions[index]) }
+  // The trade keeps each unplaced talkgroup clear of its placed neighbors.
   prove every index in 0..placed.size {
-    if placed[index] is none { is_open(talkgroups, placed, index, other[index]) }
+    if placed[index] is none {
+      is_open(talkgroups, placed, index, traded(positions, placed, first, second)[index])
+    }
   }
 }

@@ -137,7 +137,6 @@ proof fn same_moves(
   require stand_for(radios, lineup), lineup.previous.is_indexed_by(places)
   claim if is_least_moved(positions, radios, places) { lineup.has_no_needless_move(positions) }
 
-  same_channels(radios, lineup)
   same_fit(radios, lineup, places)
   prove every other: Positions {
     every channel: Channel {
@@ -197,18 +196,6 @@ spec fn has_added(
     }
 }
 
-proof fn one_more_radio(
-  before: Map<Text, Zone>,
-  by_name: Map<Text, Zone>,
-  radios: [Radio],
-  at: Int,
-  previous: Map<Text, Place>,
-) {
-  require 0 <= at < radios.size, describe(before, radios[..at], previous)
-  require are_named(by_name, previous), has_added(by_name, before, radios[at], previous)
-  claim describe(by_name, radios[..at + 1], previous)
-}
-
 proof fn suits_by_zone(
   positions: Positions,
   radio: Radio,
@@ -256,7 +243,6 @@ proof fn least_moved_by_zone(
         == keeps_by_zone(positions, other, by_name, previous)
   } by {
     same_keeps(other, positions, by_name, radios, previous)
-    same_keeps(positions, other, by_name, radios, previous)
   }
 }
 

@@ -39,8 +39,6 @@ proof fn layouts_agree(
       and every slot in layout.slots { lineup.has(slot.channel) }
   } by {
     prove is_laid_out(layout, agency, all_templates, decision, previous)
-    prove lineup.accepted.has(agency)
-      == (all_templates.has(agency) and not decision.refusals.has(agency))
   }
 }
 
@@ -89,8 +87,9 @@ proof fn one_is_free(
   spec zone = listed[slots.size].zone
   if every position: Position { taken.has((zone, position)) } {
     spec used = positions_in(listed, shared_positions, slots, zone, listed.size)
+
+    // Its channels would be at 1 to 16, and the next one at 0.
     prove every number in 1..17 { taken.has((zone, Position(number))) and used.has(number) }
-    prove used.has(position_at(listed, shared_positions, slots, slots.size))
     pigeonhole(range_list(0, 17), number => number, used)
   }
 }

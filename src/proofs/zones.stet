@@ -83,8 +83,6 @@ proof fn least_moved_by_key(
     }
   } by {
     prove solves(zone.as_list(other), zone.talkgroups)
-    prove zone.keeps_as_many(zone.as_list(other), found)
-    prove zone.keeps_as_many(found, zone.as_list(other))
   }
 }
 
