@@ -37,6 +37,7 @@ pub spec fn solves(positions: [Position], talkgroups: [Talkgroup]) -> Bool {
   }
 }
 
+// Some search has run out of patience, during the call that a claim is about.
 pub spec fn has_given_up() -> Bool { find failed :gave_up }
 
 // Returns a position for each talkgroup. Coloring can take exponential time, so every dead end uses
@@ -49,7 +50,7 @@ pub fn find(talkgroups: [Talkgroup], edit patience: Size) -> List<Position> {
   }
 
   claim if fails :gave_up {
-    patience == 0 and talkgroups.any(talkgroup => not talkgroup.is_held)
+    patience == 0 and talkgroups.size > 16 and talkgroups.any(talkgroup => not talkgroup.is_held)
   }
 
   var search = Search.new(talkgroups)
@@ -153,11 +154,15 @@ fn Search.place_the_rest(edit self, edit patience: Size) -> Bool {
     fails NoPositions.gave_up and patience == 0 and (old self).placed().has(none)
   }
 
+  claim if old @talkgroups.size <= 16 { succeeds and result }
+
   index = @hardest_unplaced() else return true
   spec start = @placed()
   var tried = List<Position>()
   choices = @choices(index)
+  proof one_is_open(@talkgroups, start, index)
   for at, position in choices {
+    invariant @talkgroups.size > 16 or (at == 0 and tried.is_empty())
     invariant @is_sound() and @talkgroups == old @talkgroups and @placed() == start
     invariant every failed in tried { is_dead_end(@talkgroups, start, index, failed) }
     invariant every failed in choices[..at] { is_dead_end(@talkgroups, start, index, failed) }

@@ -241,3 +241,19 @@ proof fn trading_finishes(
     }
   }
 }
+
+// With at most fifteen others, one of the sixteen positions is always left.
+proof fn one_is_open(talkgroups: [Talkgroup], placed: [Position?], index: Int) {
+  require is_graph(talkgroups), 0 <= index < placed.size == talkgroups.size, placed[index] is none
+  claim placed.size > 16 or any position: Position { is_open(talkgroups, placed, index, position) }
+
+  if every position: Position { not is_open(talkgroups, placed, index, position) } {
+    spec numbers = placed.map(each => if each is some(position) { Int(position) } else { 0 })
+    prove numbers[index] == 0
+    prove every number in 1..17 {
+      not is_open(talkgroups, placed, index, Position(number)) and numbers.has(number)
+    }
+
+    pigeonhole(range_list(0, 17), number => number, numbers)
+  }
+}
