@@ -249,10 +249,6 @@ proof fn one_is_open(talkgroups: [Talkgroup], placed: [Position?], index: Int) {
 
   if every position: Position { not is_open(talkgroups, placed, index, position) } {
     spec numbers = placed.map(each => if each is some(position) { Int(position) } else { 0 })
-    prove numbers[index] == 0
-    prove every number in 1..17 {
-      not is_open(talkgroups, placed, index, Position(number)) and numbers.has(number)
-    }
 
     pigeonhole(range_list(0, 17), number => number, numbers)
   }
