@@ -17,6 +17,11 @@ test "a file from a Windows editor, with tabs and capitals, reads the same" {
     == [Channel("IOP 1", "Mutual Aid", true)]
 }
 
+test "a line that ends in a bare carriage return doesn't swallow the next" {
+  expect parse("zone Z\nchannel Staging\rshared IOP 1\n# spare\rchannel Rehab\n").channels
+    == [Channel("Staging", "Z", false), Channel("IOP 1", "Z", true), Channel("Rehab", "Z", false)]
+}
+
 type Line = zone | shared | channel | comment | blank
 
 test "every channel that's written is read, whatever is around it" (lines: [Line; 60]) {
