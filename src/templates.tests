@@ -24,22 +24,34 @@ test "a line that ends in a bare carriage return doesn't swallow the next" {
 
 type Line = zone | shared | channel | comment | blank
 
-test "every channel that's written is read, whatever is around it" (lines: [Line; 60]) {
+// Every way that Unicode has to end a line.
+table Ending          | text: Str {
+  line_feed           | "\n"
+  windows             | "\r\n"
+  carriage_return     | "\r"
+  vertical_tab        | "\u{b}"
+  form_feed           | "\u{c}"
+  next_line           | "\u{85}"
+  line_separator      | "\u{2028}"
+  paragraph_separator | "\u{2029}"
+}
+
+test "every channel that's written is read, whatever is around it" (lines: [(Line, Ending); 60]) {
   var text = "zone Z\n", zone = "Z", expected = List<Channel>()
-  for number, line in lines {
+  for number, (line, ending) in lines {
     is_full = expected.count(channel => channel.zone == zone) == 16
     if line == :zone or is_full {
       zone = "Z {number}"
-      text.add("zone {zone}\n")
+      text.add("zone {zone}{ending.text}")
     }
 
     match line {
       :shared | :channel => {
-        text.add("{line.name} C {number}\n")
+        text.add("{line.name} C {number}{ending.text}")
         expected.push(Channel("C {number}", zone, is_shared: line == :shared))
       }
-      :comment => text.add("# channel C {number}\n")
-      :blank => text.add("\n")
+      :comment => text.add("# channel C {number}{ending.text}")
+      :blank => text.add(ending.text)
       :zone => {}
     }
   }
@@ -49,6 +61,11 @@ test "every channel that's written is read, whatever is around it" (lines: [Line
   } else {
     expect parse(text).channels == expected
   }
+}
+
+test "a flaw has the number of its line, however the lines end" {
+  lines = ["zone A", "", "channel B", "oops", ""]
+  expect parse(lines.join(each(Ending.all).text)) fails Flaw.unknown_line(4)
 }
 
 test "a zone holds sixteen channels and no more" {
