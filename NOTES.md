@@ -28,6 +28,7 @@ Names
   template's spelling. A shared talkgroup's zone has to have the same capitals in every template.
 - A template is unfittable if it lists a channel or a zone twice, has no channels, or has a line
   that can't be read. A zone with no channels is left out of the layout.
+- Any of Unicode's line breaks ends a line of a template, even a bare carriage return.
 
 Positions
 - A new shared talkgroup goes where the first template by name lists it, unless another shared

@@ -36,10 +36,22 @@ pub fn Flaw.message(self) -> Text {
 
 type Keyword = zone | shared | channel
 
+// Pasted text can end its lines in other ways. Taken for a space, one of those would join two lines
+// into one name.
+fn with_line_feeds(text: Str) -> Text {
+  var plain = ""
+  for char in text.replace("\r\n", "\n").chars {
+    is_break = char is '\r' | '\u{b}' | '\u{c}' | '\u{85}' | '\u{2028}' | '\u{2029}'
+    plain.push_char(if is_break { '\n' } else { char })
+  }
+
+  plain
+}
+
 pub fn parse(text: Str) -> Template {
   var listed = List<Channel>(), zone_keys = Set<Text>(), channel_keys = Set<Text>()
   var current_zone: Text? = none
-  for index, content in text.trim_prefix("\u{feff}").lines() {
+  for index, content in with_line_feeds(text).lines() {
     invariant listed.all_distinct(channel => channel.key)
     invariant every channel in listed { channel_keys.has(channel.key) }
 
