@@ -154,6 +154,17 @@ test "a damaged layout stops the rebuild, and the report says so" with scenarios
   })
 }
 
+test "a layout that was edited to disagree is named, even if it's the first" with scenarios {
+  with_county(() => {
+    save_template("ems", "Interop: *IOP1")
+    _ = run_command(once)
+    write_file("out/layouts/ems.csv", "zone,position,channel,shared\nInterop,9,IOP1,yes\n")
+    result = run_command(once)
+    expect result.exit_code == 3 and result.stderr.contains("ems") and report_has("ems")
+    expect not report_has("the layout of fire is damaged")
+  })
+}
+
 test "folders that are missing or overlap are refused" with scenarios {
   with_county(() => {
     expect run_command(each("in", "missing out", "in in", "in in/out", "in .")).exit_code == 2
