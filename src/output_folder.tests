@@ -73,3 +73,20 @@ test "a full disk leaves the old layouts" {
   expect save(after()) fails io.Error { reason: :full, .. }
   expect loaded() == before()
 }
+
+test "whichever layout was edited to disagree, the failure tells it from the rest" {
+  agencies = ["ems", "fire", "sheriff"]
+  _ = save(county_of(agencies.map(agency => (agency, "Z: *X=1")) + [("roads", "Z: r=1")]))
+  edited = agencies[each(0..3)]
+  (row, place) =
+    each(("Z,9,X,yes", "at Z/9"), ("Y,1,X,yes", "at Y/1"), ("Z,1,X,no", "an agency's own channel"))
+
+  io.save("out/layouts/{edited}.csv", "zone,position,channel,shared\n{row}\n")
+  _ = loaded() catch e {
+    others = agencies.filter(agency => agency != edited).join(", ")
+    expect "{e}".ends_with("it's {place} for {edited}, but at Z/1 for {others}")
+    return
+  }
+
+  expect false
+}
