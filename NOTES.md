@@ -65,8 +65,8 @@ Files
   30 s. A folder of templates that goes away or is replaced is watched again within a few seconds of
   coming back.
 - A layout that can't be read, or that was edited to disagree with another, stops every rebuild
-  until it's mended or removed. The report and the log name it. The output folder isn't watched, so
-  touch a template to rebuild at once.
+  until it's mended or removed. The report and the log name it, or each side of the disagreement.
+  The output folder isn't watched, so touch a template to rebuild at once.
 - layouts/ is replaced as a whole, so set permissions on the output folder and not on it. Unchanged
   layouts keep their modification times, and files there that aren't CSV are kept. On a disk that
   can't swap two folders, such as NFS, it's missing for a moment, or after a crash until the next

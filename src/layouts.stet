@@ -134,8 +134,39 @@ pub fn County.shared_positions(self) -> Positions {
   positions
 }
 
-// This agency's layout has a channel somewhere else than an earlier one does.
-pub data Mismatch { agency: Text, channel: Text }
+// The agencies that have a channel at each of its places, with none for those that don't share it.
+pub data Mismatch { channel: Text, agencies: Map<Place?, List<Text>> }
+
+fn Mismatch.of(channel: Channel, layouts: Map<Text, Layout>) -> Mismatch {
+  var agencies = Map<Place?, List<Text>>()
+  for agency, layout in layouts {
+    slot = layout.slots.first_where(each => each.channel.key == channel.key) else continue
+    agencies.get_or_insert(slot.common_place(), []).push(agency)
+  }
+
+  Mismatch { channel: channel.name, agencies }
+}
+
+// Nothing tells which layout was changed, so this names them all, and starts with the odd one out.
+pub Mismatch is Shown {
+  fn text(self) -> LogLine {
+    var line: LogLine =
+      "the layouts disagree about {@channel}, so mend or remove whichever was changed:"
+    for at, side in @agencies.entry_list().sorted_by(side => side.value.size) {
+      line.add(if at == 0 { " it's " } else { ", but " })
+      line.add(match side.key {
+        some(place) => "at {place.zone}/{place.position}"
+        none => "an agency's own channel"
+      })
+
+      for index, agency in side.value {
+        line.add(if index == 0 { " for {agency}" } else { ", {agency}" })
+      }
+    }
+
+    line
+  }
+}
 
 spec fn is_recorded(slots: [Slot], places: Map<Text, Place?>) -> Bool {
   every slot in slots { places.get(slot.channel.key) == some(slot.common_place()) }
@@ -154,7 +185,7 @@ pub fn County.of(take layouts: Map<Text, Layout>) -> County {
   claim if succeeds { identical(result.layouts, old layouts) }
 
   var places = Map<Text, Place?>()
-  for agency, layout in layouts {
+  for _, layout in layouts {
     invariant every name, done in layouts { _rest.has(name) or is_recorded(done.slots, places) }
     invariant comes_from(places, layouts)
 
@@ -162,7 +193,7 @@ pub fn County.of(take layouts: Map<Text, Layout>) -> County {
       invariant is_recorded(layout.slots[..at], places)
 
       if places.get_or_insert(slot.channel.key, slot.common_place()) != slot.common_place() {
-        fail Mismatch { agency, channel: slot.channel.name }
+        fail Mismatch.of(slot.channel, layouts)
       }
     }
   }

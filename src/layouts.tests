@@ -29,7 +29,10 @@ test "a county can't have a shared talkgroup in two places" {
     each(common("IOP 1", "Interop", 4), common("IOP 1", "INTEROP", 3), own("IOP 1", "Interop", 3))
 
   expect county_of(common("IOP 1", "Interop", 3), elsewhere) fails Mismatch {
-    agency: "sheriff",
     channel: "IOP 1",
+    agencies: Map.of_pairs([
+      (some(Place { zone: "Interop", position: 3 }), ["fire"]),
+      (elsewhere.common_place(), ["sheriff"]),
+    ]),
   }
 }

@@ -60,10 +60,7 @@ pub fn OutputFolder.load(self) -> County {
     }
   }
 
-  County.of(found) catch mismatch {
-    reason: LogLine = "it disagrees with another layout about {mismatch.channel}"
-    fail DamagedLayout { agency: mismatch.agency, reason }
-  }
+  County.of(found)
 }
 
 // Replaces `previous`, which `load` returned, with `next`. Returns the agencies whose layouts

@@ -40,9 +40,9 @@ test "other files among the layouts are kept" {
     == [".git", "ems.csv", "fire.csv", "notes.txt", "sheriff.csv", "~$fire.csv"]
 }
 
-test "a layout that was damaged or changed by hand isn't guessed at" {
+test "a layout that was damaged isn't guessed at" {
   _ = save(before())
-  io.save("out/layouts/sheriff.csv", each("", "zone,position,channel,shared\nZ,9,X,yes\n"))
+  io.save("out/layouts/sheriff.csv", "")
   expect loaded() fails DamagedLayout { agency: "sheriff", .. }
 }
 
