@@ -37,3 +37,25 @@ test "the report says so if the output can't be tidied" {
   expect rebuild() == :failed
   expect report()?.starts_with("The last rebuild failed") == true
 }
+
+test "however little room there is, the report is never the one from before" {
+  prepare_move()
+  before = report()
+  room = each(0..=30) * 10
+  Fs.free_bytes = room
+  outcome = rebuild()
+  expect outcome == :all_fitted or room < 300  // The last has room for it all.
+  expect report() != before
+}
+
+test "whichever change to the disk fails, the report says how the rebuild ended" {
+  Fs.supports_swaps = each(true, false)
+  prepare_move()
+  failing = each(0..=50)
+  Fs.failing_changes = [failing]
+  outcome = rebuild()
+  expect outcome == :all_fitted or failing < 50  // The failures reach past the last change.
+  Fs.failing_changes = []
+  expected = if outcome == :failed { "The last rebuild failed" } else { "Y  1  X  fire, sheriff" }
+  expect report()?.contains(expected) == true
+}
