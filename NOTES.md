@@ -62,8 +62,9 @@ Files
 - Linux doesn't report edits that another machine makes on a network mount, so run the program on
   the machine that holds the templates.
 - A rebuild that fails, even by a bug in the program, says so in the report and is tried again every
-  30 s. A folder of templates that goes away or is replaced is watched again within a few seconds of
-  coming back.
+  30 s. If the disk is too full even for that, the report is removed.
+- A folder of templates that goes away or is replaced is watched again within a few seconds of
+  coming back. Meanwhile, only the log says so.
 - A layout that can't be read, or that was edited to disagree with another, stops every rebuild
   until it's mended or removed. The report and the log name it, or each side of the disagreement.
   The output folder isn't watched, so touch a template to rebuild at once.

@@ -133,7 +133,18 @@ fn OutputFolder.stage_unchanged(self, agency: Str) {
   file_details.copy_with_times("{@current()}/{agency}.csv", "{@staging()}/{agency}.csv")
 }
 
-pub fn OutputFolder.save_report(self, text: Str) { io.save("{@top}/report.txt", text) }
+fn report_in(top: Path) -> Path { "{top}/report.txt" }
+
+pub fn OutputFolder.save_report(self, text: Str) { io.save(report_in(@top), text) }
+
+// This needs no OutputFolder, since opening one may be what failed.
+pub fn report_failure(top: Path, text: Str) {
+  io.save(report_in(top), text) catch io.Error { reason: :full, .. } {
+    // That may make room, and otherwise no report is better than one that's out of date.
+    io.remove(report_in(top))
+    io.save(report_in(top), text)
+  }
+}
 
 // Removes the layouts that aren't current. Anything else that people left among them is moved back
 // to layouts/.

@@ -17,22 +17,21 @@ pub table Outcome  | exit_code: u8 | is_worth_retrying: Bool {
   failed           | 3             | true
 }
 
-// Logs a failure as well as returning it.
+// Logs and reports a failure as well as returning it.
 pub fn run(folders: Folders) -> Outcome {
-  output = OutputFolder.open(folders.output) catch e { return log_failure("{e}") }
-  update_in_isolation(folders.templates, output) catch e {
-    // Otherwise the report would go on saying that all is well.
-    output.save_report(
-      "The last rebuild failed, so the layouts may be out of date:\n  {e}\n"
-    ) catch unsaved {
-      logging.error("the report is out of date", [("reason", "{unsaved}")])
-    }
-
-    log_failure("{e}")
-  }
+  output = OutputFolder.open(folders.output) catch e { return tell_failure(folders.output, "{e}") }
+  update_in_isolation(folders.templates, output) catch e { tell_failure(folders.output, "{e}") }
 }
 
-fn log_failure(reason: LogLine) -> Outcome {
+fn tell_failure(output: Path, reason: LogLine) -> Outcome {
+  // Otherwise the report would go on saying that all is well.
+  output_folder.report_failure(
+    output,
+    "The last rebuild failed, so the layouts may be out of date:\n  {reason}\n",
+  ) catch unsaved {
+    logging.error("the report can't be saved", [("reason", "{unsaved}")])
+  }
+
   logging.error("rebuild failed", [("reason", reason)])
   :failed
 }
