@@ -59,3 +59,14 @@ test "whichever change to the disk fails, the report says how the rebuild ended"
   expected = if outcome == :failed { "The last rebuild failed" } else { "Y  1  X  fire, sheriff" }
   expect report()?.contains(expected) == true
 }
+
+fn moves_logged() -> Int { Log.lines.count(line => line.contains("position changed")) }
+
+test "a move is logged even if tidying up after it fails" {
+  prepare_move()
+  Fs.write_file("out/layouts/notes.txt", "mine")
+  Fs.denied = ["out/.layouts-next/notes.txt"]
+  expect rebuild() == :failed
+  expect io.read_text("out/layouts/fire.csv").contains("Y,1,X")
+  expect moves_logged() == 2
+}
