@@ -70,3 +70,14 @@ test "a move is logged even if tidying up after it fails" {
   expect io.read_text("out/layouts/fire.csv").contains("Y,1,X")
   expect moves_logged() == 2
 }
+
+test "whichever change to the disk fails, each move is logged once, when it's made" {
+  Fs.supports_swaps = each(true, false)
+  prepare_move()
+  Fs.failing_changes = [each(0..=50)]
+  _ = rebuild()
+  Fs.failing_changes = []
+  has_moved = io.exists("out/layouts") and io.read_text("out/layouts/fire.csv").contains("Y,1,X")
+  expect moves_logged() == if has_moved { 2 } else { 0 }
+  expect rebuild() == :all_fitted and moves_logged() == 2
+}
