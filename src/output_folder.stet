@@ -65,7 +65,10 @@ pub fn OutputFolder.load(self) -> County {
 
 // Replaces `previous`, which `load` returned, with `next`. Returns the agencies whose layouts
 // changed. The others' files keep their bytes and their times, which show whose radios are stale.
-pub fn OutputFolder.publish(self, previous: County, next: County) -> List<Text> {
+//
+// `announce` gets each of those agencies as soon as the folders are swapped, since their layouts
+// have changed even if the rest then fails.
+pub fn OutputFolder.publish(self, previous: County, next: County, announce: fn(Str)) -> List<Text> {
   // The folders aren't swapped until each agency's file is ready: either written with its own
   // layout's text, or copied because that text hasn't changed.
   claim before io.swap(_, _) {
@@ -88,13 +91,15 @@ pub fn OutputFolder.publish(self, previous: County, next: County) -> List<Text> 
   }
 
   io.sync(@staging())
-  if not io.swap(@staging(), @current()) {
+  if not io.swap(@staging(), @current(), durable: false) {
     // This disk can't swap, so layouts/ is missing for a moment. After a crash, `open` puts it
     // back.
     io.rename(@current(), @set_aside())
-    io.rename(@staging(), @current())
+    io.rename(@staging(), @current(), durable: false)
   }
 
+  for agency, _ in changed { announce(agency) }
+  io.sync(@top)
   @clear_spares()
   changed.keys()
 }

@@ -16,7 +16,7 @@ fn loaded() -> County { OutputFolder.open("out").load() }
 
 fn save(next: County) -> List<Text> {
   folder = OutputFolder.open("out")
-  folder.publish(folder.load(), next)
+  folder.publish(folder.load(), next, _ => {})
 }
 
 test "only the layouts that differ are written" {

@@ -55,7 +55,7 @@ fn update_in_isolation(templates: Path, output: OutputFolder) -> Outcome {
 // The templates are read under the output's lock, so an older reading can't replace a newer one.
 fn update(templates: Path, output: OutputFolder) -> Outcome {
   // What's published is the plan for the templates and layouts that were just read.
-  claim before OutputFolder.publish(_, was, next) {
+  claim before OutputFolder.publish(_, was, next, _) {
     last OutputFolder.load(_) returned loaded
       and last template_folder.read_all(_) returned found
       and last planner.plan(given, before_plan) returned made
@@ -66,13 +66,12 @@ fn update(templates: Path, output: OutputFolder) -> Outcome {
   previous = output.load()
   contents = template_folder.read_all(templates)
   plan = planner.plan(contents.templates, previous)
-  changed = output.publish(previous, plan.county)
-  for agency in changed {
+  changed = output.publish(previous, plan.county, agency => {
     logging.info("layout written", [("agency", "{agency}")])
     if previous.layouts.get(agency) is some(before) {
       for move in moves.between(before, plan.county.layouts[agency]) { log_move(agency, move) }
     }
-  }
+  })
 
   reasons = report.unfittable(contents, plan)
   for agency, reason in reasons {
