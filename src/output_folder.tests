@@ -40,6 +40,14 @@ test "other files among the layouts are kept" {
     == [".git", "ems.csv", "fire.csv", "notes.txt", "sheriff.csv", "~$fire.csv"]
 }
 
+test "a file that a crash left among the old layouts doesn't replace a newer one" {
+  _ = save(before())
+  Fs.write_file("out/.layouts-next/notes.txt", "older")
+  io.save("out/layouts/notes.txt", "newer")
+  _ = save(after())
+  expect io.read_text("out/layouts/notes.txt") == "newer"
+}
+
 test "a layout that was damaged isn't guessed at" {
   _ = save(before())
   io.save("out/layouts/sheriff.csv", "")
