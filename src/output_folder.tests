@@ -75,6 +75,23 @@ test "whenever the power fails, the layouts are all old or all new" {
   expect io.list_names("out/layouts") == ["ems.csv", "fire.csv", "notes.txt", "sheriff.csv"]
 }
 
+test "whenever the power fails, the staff lose neither what they had nor what they save next" {
+  _ = save(before())
+  name = each("notes.txt", "archive/notes.txt")
+  Fs.write_file("out/layouts/{name}", "older")
+  Disk.power_loss_after = each(0..=50)
+  _ = save(after()) catch _ { [] }
+  Disk.restart(0)
+
+  // If they can still see the older one, they mean to replace it.
+  was_hidden = not Fs.files.has("out/layouts/{name}")
+  Fs.write_file("out/layouts/{name}", "newer")
+  _ = save(after())
+  expect Fs.files["out/layouts/{name}"].utf8() == "newer"
+  expect was_hidden
+    == Fs.files.any((path, bytes) => path.starts_with("out/layouts/") and bytes.utf8() == "older")
+}
+
 test "a full disk leaves the old layouts" {
   _ = save(before())
   Fs.free_bytes = 60
