@@ -68,8 +68,9 @@ Files
 - A layout that can't be read, or that was edited to disagree with another, stops every rebuild
   until it's mended or removed. The report and the log name it, or each side of the disagreement.
   The output folder isn't watched, so touch a template to rebuild at once.
-- layouts/ is replaced as a whole, so set permissions on the output folder and not on it. Unchanged
-  layouts keep their modification times, and files there that aren't CSV are kept. On a disk that
-  can't swap two folders, such as NFS, it's missing for a moment, or after a crash until the next
-  rebuild.
+- layouts/ is replaced as a whole, so don't make it a link, and set permissions on the output folder
+  and not on it. On a disk that can't swap two folders, such as NFS, it's missing for a moment, or
+  after a crash until the next rebuild.
+- Unchanged layouts keep their modification times, and files among them that aren't CSV are kept. A
+  crash can hide those until the next rebuild, and one whose name is taken by then gets .old added.
 - Neither of the two folders may be inside the other.

@@ -159,12 +159,24 @@ fn OutputFolder.clear_spares(self) {
     _ = file_changes.remove_temps(spare)
     for name in io.list_names(spare) {
       if agency_of(name) is none {
-        io.rename("{spare}/{name}", "{@current()}/{name}")
+        @move_back("{spare}/{name}", name)
       } else {
         io.remove("{spare}/{name}", durable: false)
       }
     }
 
     io.remove(spare)
+  }
+}
+
+// After a crash the name may be taken, either by the same file or by one that's been saved since.
+fn OutputFolder.move_back(self, from: Path, name: Str) {
+  to: Path = "{@current()}/{name}"
+  if not io.exists(to) {
+    io.rename_new(from, to)
+  } else if io.is_same_file(from, to) {
+    io.remove(from)
+  } else {
+    @move_back(from, "{name}.old")
   }
 }
