@@ -22,6 +22,11 @@ test "editors' files are passed over, and other files are listed" {
   expect contents.other_files == ["ems.TXT", "old"]
 }
 
+test "an agency's name can start with a number sign" {
+  Fs.write_file("in/#5 Fire.txt", valid)
+  expect read_all("in").templates.keys() == ["#5 Fire", "fire"]
+}
+
 test "a file that can't be used is that agency's problem alone" {
   Fs.write_file("in/binary.txt", [0xff])
   Fs.write_file("in/empty.txt", "")
