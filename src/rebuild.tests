@@ -81,3 +81,11 @@ test "whichever change to the disk fails, each move is logged once, when it's ma
   expect moves_logged() == if has_moved { 2 } else { 0 }
   expect rebuild() == :all_fitted and moves_logged() == 2
 }
+
+test "a template that's neither hidden nor a lock gets a layout, whatever its name" (rest: Text) {
+  agency =
+    each("a", "#", "$", "-", " ", "é") + rest.first_bytes(200).replace("/", "").replace("\0", "")
+  Fs.write_file("in/{agency}.txt", template_text("Z: *X"))
+  expect rebuild() == :all_fitted
+  expect OutputFolder.open("out").load().layouts.keys() == [agency]
+}
