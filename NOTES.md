@@ -52,7 +52,7 @@ Conflicts
   templates doesn't hold them up, but one that only conflicts with other edits can.
 
 Files
-- Names that start with `.`, `~` or `#`, or end with `~`, are an editor's and are passed over. Other
+- Names that start with `.` or `~`, or end with `#` or `~`, are an editor's and are passed over. Other
   names that don't end in .txt are listed in the report. Subfolders aren't read, and a template
   that's a symbolic link is unfittable.
 - A rebuild waits for 200 ms without changes, or 10 s while a template that was written to is still

@@ -32,7 +32,7 @@ pub data Contents {
 
 // Editors give their backups, locks and unfinished saves such names.
 pub fn is_temporary(name: Str) -> Bool {
-  name.starts_with(".") or name.starts_with("~") or name.starts_with("#") or name.ends_with("~")
+  name.starts_with(".") or name.starts_with("~") or name.ends_with("#") or name.ends_with("~")
 }
 
 pub fn agency_of(name: Str) -> Str? {
