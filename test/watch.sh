@@ -47,6 +47,12 @@ echo 'shared IOP 1' >&3
 exec 3>&-
 wait_for out/layouts/sheriff.csv 'Interop,1,Marine,no'
 
+# A template is edited through another of its names, which Linux doesn't report.
+ln in/sheriff.txt elsewhere.txt
+sleep 1
+echo 'channel Dive' >> elsewhere.txt
+wait_for out/layouts/sheriff.csv 'Interop,3,Dive,no'
+
 # The whole folder is replaced, and later the output is removed.
 mkdir next
 printf 'zone Interop\nshared IOP 1\n' > next/ems.txt
