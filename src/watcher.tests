@@ -53,6 +53,30 @@ test "a template that's created, edited in place or replaced is picked up" {
   })
 }
 
+// Writing straight to the fake disk stands for an edit by another machine, or through a hard link.
+test "a change that Linux doesn't report is picked up too, whenever it comes" {
+  while_watching(() => {
+    wait(500ms * each(0..5))
+    Fs.time += 1_000_000_000
+    agency = each("fire", "ems")
+    Fs.write_file("in/{agency}.txt", template_text(each("Z: b *X", "Z: b *X c")))
+    wait(13s)
+    expect io.exists("out/layouts/{agency}.csv") and rows(agency).starts_with("Z,1,b,no Z,2,X,yes")
+    wait(1m)
+    expect logged("rebuilt") == 2
+  })
+}
+
+test "half of a save that Linux doesn't report isn't laid out either" {
+  while_watching(() => {
+    Fs.write_file("in/fire.txt", "zone Z\nchannel a\n")
+    wait(5s)
+    Fs.write_file("in/fire.txt", "zone Z\nchannel a\nchannel b\nshared X\n")
+    wait(30s)
+    expect rows("fire") == "Z,1,a,no Z,2,X,yes Z,3,b,no" and logged("rebuilt") == 2
+  })
+}
+
 test "saves at the same time share a rebuild, and an editor's own files cause none" {
   while_watching(() => {
     _ = tasks.map(["ems", "parks", "sheriff"], agency => save(agency, "Z: *X"))
