@@ -59,8 +59,8 @@ Files
   open, and for about 30 s at most. A template that's still open then is unfittable for now. Linux
   tells that only to the file's owner or root, so another user's is read as it stands, and again
   when it's closed.
-- Linux doesn't report edits that another machine makes on a network mount, so run the program on
-  the machine that holds the templates.
+- Linux doesn't report an edit that's made by another machine on a network mount, or through a hard
+  link. It's found within 2 s of the file's size or time changing, and then waits the same 10 s.
 - A rebuild that fails, even by a bug in the program, says so in the report and is tried again every
   30 s. If the disk is too full even for that, the report is removed.
 - A folder of templates that goes away or is replaced is watched again within a few seconds of

@@ -21,7 +21,8 @@ const longest_delay = 30s
 // Nothing reports that a disk has room again, so a rebuild that couldn't finish is repeated.
 const retry_delay = 30s
 
-// Nor does anything report that the folder's path has come to lead somewhere else.
+// Nor does anything report that the folder's path has come to lead somewhere else, or that a
+// template was saved by another machine or through a hard link.
 const folder_check_interval = 2s
 
 pub fn run(folders: Folders) {
@@ -49,6 +50,7 @@ type Watcher {
   path: Path,
   folder: io.Stat,
   watch: TreeWatch,
+  last_seen: List<io.Entry>,
   unclosed: Set<Text> = Set(),
   has_ended: Bool = false,
 }
@@ -59,7 +61,14 @@ fn is_skipped(name: [u8], is_folder: Bool) -> Bool {
 
 fn Watcher.new(path: Path) -> Watcher {
   folder = io.stat(path) else fail io.error(path, :missing)
-  Watcher { path, folder, watch: file_watch.watch_tree_filtered(path, [], is_skipped) }
+  watch = file_watch.watch_tree_filtered(path, [], is_skipped)
+  Watcher { path, folder, watch, last_seen: list_templates(path) else [] }
+}
+
+// Returns none if the folder can't be read, which is for a rebuild to report.
+fn list_templates(path: Path) -> List<io.Entry>? {
+  entries = io.list(path) catch _ { return none }
+  entries.filter(entry => template_folder.agency_of(entry.name) is not none)
 }
 
 fn Watcher.rebuild_until_replaced(edit self, folders: Folders) {
@@ -91,9 +100,20 @@ fn Watcher.wait_for_pause(edit self) {
 }
 
 fn Watcher.sees_change(edit self, limit: Duration) -> Bool {
-  changes = tasks.limit_waits(limit, () => @watch.next_skipping(is_skipped)) else return false
-  for change in changes { @note(change) }
-  true
+  reported = tasks.limit_waits(limit, () => @watch.next_skipping(is_skipped))
+  now = list_templates(@path) else @last_seen
+  before = replace(edit @last_seen, now)
+  if reported is some(changes) {
+    for change in changes { @note(change) }
+    return true
+  }
+
+  // If a write isn't reported, its close won't be either.
+  for entry in @last_seen {
+    if not before.has(entry) { @unclosed.add(entry.name) }
+  }
+
+  @last_seen != before
 }
 
 // Every rebuild reads the whole folder, so it doesn't matter which files changed, or if events were

@@ -21,12 +21,14 @@ trap 'kill $keeper 2> /dev/null || true' EXIT
 wait_for out/layouts/fire.csv 'Interop,2,IOP 1,yes'
 
 # Created, appended to, and replaced by a rename.
+start=$(date +%s)
 printf 'zone Interop\nshared IOP 1\n' > in/sheriff.txt
 wait_for out/layouts/sheriff.csv 'Interop,2,IOP 1,yes'
 echo 'channel Car' >> in/sheriff.txt
 wait_for out/layouts/sheriff.csv 'Interop,1,Car,no'
 sed -i s/Car/Jail/ in/sheriff.txt
 wait_for out/layouts/sheriff.csv 'Interop,1,Jail,no'
+test $(($(date +%s) - start)) -lt 30  # So they were reported, and not found by looking.
 
 # An unfittable template leaves its layout alone, even while another is rebuilt.
 cp -p out/layouts/fire.csv before.csv
