@@ -72,3 +72,24 @@ test "nor are they held up by an edit that's only refused because of another's m
   agencies = [("fire", "Z: *A *C"), ("parks", "Y: *C"), ("roads", "Y: *D"), ("sheriff", "Z: *A *C")]
   expect refused(agencies, previous) == "parks roads"
 }
+
+// Returns who's refused if, in the same rebuild, fire and the sheriff make edits that only fit
+// together.
+fn refused_beside_a_pair(agencies: [(Str, Str)], previous: [(Str, Str)]) -> Text {
+  refused(
+    [("fire", "Z: *A *C"), ("sheriff", "Z: *A *C")] + agencies,
+    [("fire", "Z: *A=1"), ("sheriff", "Z: *A=1"), ("state", "Z: *C=1")] + previous,
+  )
+}
+
+test "nor by two other edits that disagree with each other" {
+  previous = [("parks", "Z: *D=2"), ("roads", "Z: *D=2")]
+  expect refused_beside_a_pair([("parks", "Y: *D"), ("roads", "X: *D")], previous) == "parks roads"
+}
+
+test "nor do they bring along a typo, and make it the standard" {
+  previous = [("jail", "Y: j=1"), ("parks", "Z: *C=1"), ("roads", "Y: r=1")]
+  agencies = [("jail", "Y: *N"), ("parks", "Z: *C X: *N"), ("roads", "Y: *N")]
+  expect refused(agencies, previous) == "parks"
+  expect refused_beside_a_pair(agencies, previous) == "parks"
+}
