@@ -1,3 +1,4 @@
+import random
 import ./samples { county_of, talkgroups, templates_of }
 
 fn refused(agencies: [(Str, Str)], previous: [(Str, Str)] = []) -> Text {
@@ -92,4 +93,23 @@ test "nor do they bring along a typo, and make it the standard" {
   agencies = [("jail", "Y: *N"), ("parks", "Z: *C X: *N"), ("roads", "Y: *N")]
   expect refused(agencies, previous) == "parks"
   expect refused_beside_a_pair(agencies, previous) == "parks"
+}
+
+// Each agency has some of D and E in zone Z, and now lists some of D, E and N, in Z or elsewhere.
+test "the pair are let in whatever the others do, and change nothing for them" (seed: u32) {
+  var rng = random.new(seed), agencies = List<(Text, Text)>(), previous = List<(Text, Text)>()
+  for agency in ["ems", "jail", "parks", "roads", "water"] {
+    kept = ["*D=2", "*E=3"].filter(_ => rng.below(2) == 0)
+    if rng.below(8) > 0 { previous.push((agency, "Z: own=4 {kept.join(" ")}")) }
+    var zones = ["Z: own", "Y:", "X:"].map(zone => copy zone)
+    for name in ["D", "E", "N"] {
+      if rng.below(2) == 0 { zones[rng.below(3)].add(" *{name}") }
+    }
+
+    agencies.push((agency, zones.join(" ")))
+  }
+
+  edits = agencies.map(pair => (pair.0[..], pair.1[..]))
+  layouts = previous.map(pair => (pair.0[..], pair.1[..]))
+  expect refused_beside_a_pair(edits, layouts) == refused(edits, layouts)
 }
