@@ -48,8 +48,8 @@ Conflicts
   fewest others, and then the first by name.
 - To move a shared talkgroup to another zone, or to start or stop sharing one, edit every template
   that has it. The edited ones are unfittable until the last is saved, and then all change at once.
-- Edits that only fit together are let in together. One that can't fit beside the unchanged
-  templates doesn't hold them up, but one that only conflicts with other edits can.
+- Edits that only fit together are let in together, and aren't held up by a conflict that they're no
+  part of. Where they do conflict with other edits, not every combination is tried.
 
 Files
 - Names that start with `.` or `~`, or end with `#` or `~`, are an editor's and are passed over. Other

@@ -58,16 +58,17 @@ pub fn decide(all_templates: Map<Text, Template>, previous: County) -> Decision 
   Decision { positions }
 }
 
-// Starts from the templates that haven't changed, so that an edit can't push one of them out.
+// Starts from the templates that haven't changed, so that an edit can't push one of them out. Then
+// come the edits that fit together, and then each of the rest has a turn.
 fn admit_in_turn(all_templates: Map<Text, Template>, previous: County) -> Decision {
   claim result.is_sound(all_templates, previous)
   claim result.is_fair(all_templates, previous, has_given_up())
 
   unchanged = unchanged_agencies(all_templates, previous)
-  partners = possible_partners(all_templates, unchanged, previous)
   turns = order_of_turns(all_templates, previous)
   var accepted = copy unchanged, positions = previous.shared_positions()
   proof unchanged_fit(lineup_of(all_templates, accepted, previous), positions)
+  var partners = turns.filter(agency => previous.layouts.has(agency))
 
   // Accepting a template frees what its old layout held, which may let in one that was refused.
   loop {
@@ -75,6 +76,17 @@ fn admit_in_turn(all_templates: Map<Text, Template>, previous: County) -> Decisi
     invariant is_placed(lineup_of(all_templates, accepted, previous), positions)
     invariant has_given_up()
       or lineup_of(all_templates, accepted, previous).has_no_needless_move(positions)
+    invariant every name in partners { all_templates.has(name) }
+
+    waiting = partners.filter(agency => not accepted.has(agency))
+    partners = possible_partners(waiting, all_templates, accepted, previous)
+    joined = accepted.union(Set.of(fitting_edits(partners, all_templates, accepted, previous)))
+    if joined.size > accepted.size
+        and try_to_place(all_templates, joined, previous) is some(found) {
+      accepted = joined
+      positions = found
+      continue
+    }
 
     var refusals = Map<Text, Obstacle>(), has_admitted = false
     for at, agency in turns {
@@ -139,30 +151,66 @@ fn has_same_channels(template: Template, layout: Layout) -> Bool {
     == Set.of(layout.slots.map(slot => identity(slot.channel)))
 }
 
-// Returns the agencies whose edits might fit, if other edited agencies' layouts were out of the
-// way. Any other edit will be refused, and would take down with it those that it was tried with.
-fn possible_partners(
+fn try_to_place(
   all_templates: Map<Text, Template>,
-  unchanged: Set<Text>,
+  accepted: Set<Text>,
+  staying: County,
+) -> Positions? {
+  placement.place(all_templates, accepted, staying) catch _ { return none }
+}
+
+// Returns those of the edited agencies whose edits might fit, if the others' layouts were out of
+// the way. Any other edit will be refused, and would take down those that it was tried with.
+fn possible_partners(
+  edited: [Text],
+  all_templates: Map<Text, Template>,
+  accepted: Set<Text>,
   previous: County,
-) -> Set<Text> {
-  claim every agency in result { all_templates.has(agency) }
+) -> List<Text> {
+  claim every agency in result { edited.has(agency) }
 
-  var partners = Set.of(all_templates.keys().filter(agency => previous.layouts.has(agency)))
-    .difference(unchanged)
-
+  var partners = copy edited
   loop {
     count_before = partners.size
-    staying = previous.without(partners)
+    staying = previous.without(Set.of(partners))
     partners.retain(agency => {
-      _ = placement.place(all_templates, Set.of([agency]).union(unchanged), staying) catch _ {
-        return false
-      }
-
-      true
+      try_to_place(all_templates, Set.of([agency]).union(accepted), staying) is not none
     })
 
     if partners.size == count_before { return partners }
+  }
+}
+
+// Returns partners whose edits all fit together. Where two conflict, the earlier one wins.
+fn fitting_edits(
+  partners: [Text],
+  all_templates: Map<Text, Template>,
+  accepted: Set<Text>,
+  previous: County,
+) -> List<Text> {
+  claim every agency in result { partners.has(agency) }
+
+  var left = copy partners
+  loop {
+    staying = previous.without(Set.of(left))
+    var winners = List<Text>()
+    for agency in left {
+      winners.push(agency)
+      if try_to_place(all_templates, Set.of(winners).union(accepted), staying) is none {
+        _ = winners.pop()
+      }
+    }
+
+    if winners.size == left.size { return left }
+
+    // The losers keep their layouts. A winner that can't fit beside those drops out, and the
+    // losers get another try without it.
+    lasting = possible_partners(winners, all_templates, accepted, previous)
+    left = if lasting.size == winners.size {
+      winners
+    } else {
+      left.filter(agency => lasting.has(agency) or not winners.has(agency))
+    }
   }
 }
 
@@ -196,7 +244,7 @@ fn admit(
   agency: Str,
   all_templates: Map<Text, Template>,
   accepted: Set<Text>,
-  partners: Set<Text>,
+  partners: [Text],
   previous: County,
 ) -> (Set<Text>, Positions) {
   proved require all_templates.has(agency)

@@ -141,3 +141,30 @@ test "after several edits, a template is only refused if there's no way to fit i
     if fitted != correct { expect staff.ways(correct, previous).is_empty() }
   })
 }
+
+// Two zones, each with six to fourteen talkgroups from a pool of this size.
+fn crowded_templates(edit rng: random.Rng, pool: Size) -> Map<Text, Template> {
+  var agencies = List<(Text, Text)>()
+  for number in 0..12 {
+    var short = ""
+    for zone in ["Y", "Z"] {
+      var names = List.filled_by(pool, at => "*{zone}{at}")
+      rng.shuffle(edit names)
+      short.add(" {zone}: {names[..6 + rng.below(9)].join(" ")}")
+    }
+
+    agencies.push(("agency{number}", short))
+  }
+
+  templates_of(agencies.map(pair => (pair.0[..], pair.1[..])))
+}
+
+test "when every template is edited at once, none that's refused gets in by just trying again" (
+  seed: u32,
+) {
+  var rng = random.new(seed)
+  previous = plan(crowded_templates(edit rng, pool: 16), County.empty()).county
+  edited = crowded_templates(edit rng, pool: 18 + rng.below(12))
+  made = plan(edited, previous)
+  expect plan(edited, made.county).county == made.county
+}
