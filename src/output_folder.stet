@@ -82,6 +82,18 @@ pub fn OutputFolder.publish(self, previous: County, next: County, announce: fn(S
     }
   }
 
+  claim before io.swap(_, _) { io.sync returned _ }
+
+  // They're only left as they are if no agency's text has changed.
+  claim if succeeds {
+    io.swap returned true
+      or (io.swap returned false and io.rename returned _)
+      or every agency, layout in next.layouts {
+        previous.layouts.get(agency) is some(was)
+          and layout_csv.encode(was) == layout_csv.encode(layout)
+      }
+  }
+
   changed = changed_texts(previous, next)
   if changed.is_empty() { return [] }
 
@@ -135,6 +147,8 @@ fn OutputFolder.stage(self, agency: Str, text: Str) {
 }
 
 fn OutputFolder.stage_unchanged(self, agency: Str) {
+  claim if succeeds { file_details.copy_with_times returned _ }
+
   file_details.copy_with_times("{@current()}/{agency}.csv", "{@staging()}/{agency}.csv")
 }
 

@@ -63,6 +63,19 @@ fn update(templates: Path, output: OutputFolder) -> Outcome {
       and identical((was, next), (loaded, made.county))
   }
 
+  claim if succeeds { OutputFolder.publish returned _ }
+
+  // Rule 3: the report that's saved is written from all the templates that weren't used.
+  claim if succeeds {
+    last template_folder.read_all(_) returned found
+      and last planner.plan(_, _) returned made
+      and last report.write(_, _, listed) returned text
+      and OutputFolder.save_report(_, text) returned _
+      and every agency: Text {
+        listed.has(agency) == (found.problems.has(agency) or made.refusals.has(agency))
+      }
+  }
+
   previous = output.load()
   contents = template_folder.read_all(templates)
   plan = planner.plan(contents.templates, previous)
