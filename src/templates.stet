@@ -78,9 +78,16 @@ pub fn parse(text: Str) -> Template {
 
   // An empty file is more likely a save that failed than an agency that wants blank radios.
   if listed.is_empty() { fail Flaw.no_channels }
+  check_zone_sizes(listed)
+  Template { channels: listed }
+}
+
+fn check_zone_sizes(listed: [Channel]) {
+  claim if succeeds {
+    every channel in listed { listed.count(other => other.zone == channel.zone) <= 16 }
+  }
+
   for zone, members in listed.group_by(channel => channel.zone) {
     if members.size > positions_per_zone { fail Flaw.crowded_zone(zone, members.size) }
   }
-
-  Template { channels: listed }
 }
