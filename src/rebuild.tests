@@ -1,6 +1,8 @@
 import clock { FakeRandom }
 import io
+import random
 import system { FakeDisk, FakeLog }
+import unicode
 import ./samples { template_text }
 
 with Fs, Disk, FileInfo, FileControl = FakeDisk.new(),
@@ -88,4 +90,56 @@ test "a template that's neither hidden nor a lock gets a layout, whatever its na
   Fs.write_file("in/{agency}.txt", template_text("Z: *X"))
   expect rebuild() == :all_fitted
   expect OutputFolder.open("out").load().layouts.keys() == [agency]
+}
+
+// Each has a ~ where a mark may be typed, and a + where one has to be.
+const talkgroup_names: [Str] = [
+  "IOP~1", "IOP~1+1", "IOP~11", "V~TAC~11", "8~CALL~90", "RPT", "RPT-",
+]
+
+fn respelled(name: Str, edit rng: random.Rng) -> Text {
+  marks = [" ", "_", "-", " \u{2013} ", "\u{2212}\t_", ""]
+  var typed = ""
+  for char in name.chars {
+    match char {
+      '~' => typed.add(marks[rng.below(marks.size)])
+      '+' => typed.add(marks[rng.below(marks.size - 1)])
+      else => typed.push_char(if rng.below(2) == 0 { char } else { char.lower_ascii() })
+    }
+  }
+
+  typed
+}
+
+// Where each of the agency's channels is, in its template's order.
+fn positions_in(output: Path, agency: Str, names: [Text]) -> List<Int?> {
+  layout = OutputFolder.open(output).load().layouts[agency]
+  names.map(name => {
+    kept = unicode.words(name).join(" ")
+    layout.slots.first_where(slot => slot.channel.name == kept).map(slot => Int(slot.position))
+  })
+}
+
+test "a county gets the same positions however its agencies type the names" (seed: u32) {
+  var rng = random.new(seed)
+  for _ in 0..3 {
+    var listed = Map<Text, (List<Text>, List<Text>)>()
+    for agency in ["ems", "fire", "sheriff"] {
+      var names = copy talkgroup_names
+      rng.shuffle(edit names)
+      names.truncate(1 + rng.below(names.size))
+      alike = names.map(name => name.replace("~", "").replace("+", " "))
+      typed = names.map(name => respelled(name, edit rng))
+      Fs.write_file("alike/{agency}.txt", "zone Z\nshared {alike.join("\nshared ")}")
+      Fs.write_file("in/{agency}.txt", "zone Z\nshared {typed.join("\nshared ")}")
+      listed[agency] = (alike, typed)
+    }
+
+    expect run(Folders { templates: "alike", output: "expected" }) == :all_fitted
+    expect rebuild() == :all_fitted
+    for agency, (alike, typed) in listed {
+      found = positions_in("out", agency, typed)
+      expect found == positions_in("expected", agency, alike) and not found.has(none)
+    }
+  }
 }
