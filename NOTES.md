@@ -9,10 +9,6 @@
   talkgroup in another zone than the other agencies do.
 - **What happens when a template is removed?** Here its layout stays and still holds its shared
   talkgroups in place, since radios may still carry it. Removing the layout too retires the agency.
-- **Should "IOP1" and "IOP 1" be one talkgroup?** Here they're two, and so is "IOP 1 # county",
-  since a comment needs a line of its own. They can get different positions with no warning, beyond
-  a row each in the report's table. Ignoring spaces would also join "TAC 1 1" and "TAC 11". A county
-  list of the shared talkgroups would let every misspelling be refused.
 - **Will it run as root, or as the templates' owner?** If not, Linux won't say whether a template is
   still open, so half of one whose save stalls for over 10 s is laid out until the rest arrives. A
   talkgroup that only it carries can then lose its position. The alternative is to refuse it until
@@ -20,7 +16,8 @@
 
 ## Rules that must always hold
 1. A firefighter and a deputy find a shared talkgroup in the same zone at the same knob position,
-   even if one of them has an older layout that was left in place.
+   even if their agencies type its name in different ways that match, or one of them has an older
+   layout that was left in place.
 2. No zone has more than sixteen channels, and each has a position of its own from 1 to 16.
 3. Every channel in my template is in my layout exactly once. Otherwise the report says that my
    template is unfittable, and my previous layout is left as it was.
@@ -32,9 +29,11 @@
 
 ## Other rules
 Names
-- Channel names match whatever their case, their invisible marks or the width of their spaces, and
-  each layout keeps its own template's spelling. A shared talkgroup's zone has to have exactly the
-  same characters in every template, apart from the width of its spaces.
+- README.md says which channel names match. Their invisible marks are ignored too. A dash is any
+  that Unicode calls one, including a minus sign, and a digit can be in any script.
+- A shared talkgroup's zone has to have exactly the same characters in every template, apart from
+  the width of its spaces. Within a template, a zone that differs from another only in case or
+  invisible marks is a repeat.
 - A template is unfittable if it lists a channel or a zone twice, has no channels, or has a line
   that can't be read. A zone with no channels is left out of the layout.
 - Any of Unicode's line breaks ends a line of a template, even a bare carriage return.

@@ -82,7 +82,7 @@ fn talkgroup_table(county: County) -> List<Text> {
   }
 
   in_order = by_key.values().sorted_by(each => {
-    (each.slot.channel.zone[..], each.slot.position, each.slot.channel.key[..])
+    (each.slot.channel.zone[..], each.slot.position, channels.strict_key(each.slot.channel.name))
   })
 
   rows: List<List<Text>> = in_order.map(each => {

@@ -46,3 +46,8 @@ test "a template that leaves no common positions is told which zone" {
 }
 
 expect explain("ems", :no_positions("Z", :gave_up)).contains("in zone \"Z\" took too long")
+
+test "talkgroups at one position are listed by name, spaces and all" {
+  previous = [("ems", "Z: *AA=1"), ("fire", "Z: *A-B=1")]
+  expect report_for(Contents {}, previous).ends_with("  Z  1  A-B  fire\n  Z  1  AA   ems\n")
+}

@@ -64,7 +64,7 @@ pub fn parse(text: Str) -> Template {
 
     match keyword {
       :zone => {
-        if not zone_keys.add(channels.key_of(name)) { fail Flaw.repeated_zone(line, name) }
+        if not zone_keys.add(channels.strict_key(name)) { fail Flaw.repeated_zone(line, name) }
         current_zone = name
       }
       :shared | :channel => {
