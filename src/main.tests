@@ -272,3 +272,34 @@ test "old layouts that spell a talkgroup differently are only used if they agree
     expect rows("fire") == "Interop,2,IOP 1,yes" and rows("sheriff") == "Interop,2,IOP1,yes"
   })
 }
+
+test "a comment after a name is refused, and doesn't become part of it" with scenarios {
+  with_empty_folders(() => {
+    write_file("in/fire.txt", "zone Interop\nshared 8CALL90\n")
+    write_file("in/sheriff.txt", "zone Interop\nshared 8CALL90 # calling channel\n")
+    result = run_command(once)
+    expect result.exit_code == 1 and result.stderr.contains("comment")
+    expect report_has("sheriff (no layout): line 2: a comment needs a line of its own\n")
+    expect rows("fire") == "Interop,1,8CALL90,yes" and rows("sheriff") is none
+
+    write_file("in/fire.txt", "# County Fire\nzone Main #day shift\nchannel Dispatch\n")
+    expect run_command(once).exit_code == 1
+    expect report_has("fire (previous layout left in place): line 2: a comment needs a line")
+  })
+}
+
+test "an old layout with a comment in a name stays until its template is corrected" with scenarios {
+  with_empty_folders(() => {
+    write_file("in/fire.txt", "zone Interop\nshared 8CALL90\n")
+    write_file("in/sheriff.txt", "zone Interop\nshared 8CALL90 # calling channel\n")
+    save_layout("fire", ["Interop,3,8CALL90,yes"])
+    save_layout("sheriff", ["Interop,4,8CALL90 # calling channel,yes"])
+    expect run_command(once).exit_code == 1
+    expect rows("sheriff") == "Interop,4,8CALL90 # calling channel,yes"
+
+    write_file("in/sheriff.txt", "zone Interop\n# calling channel\nshared 8CALL90\n")
+    result = run_command(once)
+    expect result.exit_code == 0 and result.stderr.contains("Interop/3")
+    expect rows("fire") == "Interop,3,8CALL90,yes" and rows("sheriff") == rows("fire")
+  })
+}
