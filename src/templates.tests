@@ -87,3 +87,37 @@ test "any text is either read or refused" (text: Text) {
     return
   }
 }
+
+// Words with a number sign in or near them, and whether a reader would take each to begin a remark.
+table Word      | text: Str    | is_remark: Bool {
+  plain         | "TAC"        | false
+  number        | "2"          | false
+  numbered      | "#2"         | false
+  numbered_more | "#2nd"       | false
+  other_script  | "#\u{662}"   | false
+  hidden_inside | "#\u{200b}2" | false
+  sign_inside   | "Ops#A"      | false
+  sign_last     | "C#"         | false
+  after_dash    | "-#A"        | false
+  sign_alone    | "#"          | true
+  remark        | "#day"       | true
+  doubled       | "##2"        | true
+  before_dash   | "#-2"        | true
+  hidden_before | "\u{200b}#a" | true
+}
+
+test "a line is refused just if one of its words begins a remark" (more: List<Word>, skipped: u8) {
+  keyword = each("zone", "shared", "CHANNEL")
+  space = each(" ", "\t", "\u{a0}")
+  words = more.first_items(2) + [each(Word.all)] + more.last_items(1)
+  name = words.map(word => word.text)
+  text = "zone Z\n{"# a # b\n".repeat(skipped)}{keyword} {name.join(space)}\nchannel Last\n"
+  first = parse(text).channels[0] catch flaw {
+    expect words.any(word => word.is_remark)
+    expect flaw.message() == "line {Int(skipped) + 2}: a comment needs a line of its own"
+    return
+  }
+
+  expect not words.any(word => word.is_remark)
+  expect (if keyword == "zone" { first.zone } else { first.name }) == name.join(" ")
+}
