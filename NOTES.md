@@ -36,6 +36,8 @@ Names
   invisible marks is a repeat.
 - A template is unfittable if it lists a channel or a zone twice, has no channels, or has a line
   that can't be read. A zone with no channels is left out of the layout.
+- Invisible marks don't hide a comment after a name, or make one of "#2". In an old layout such a
+  comment is part of the name, so taking it out of the template renames that channel or zone.
 - Any of Unicode's line breaks ends a line of a template, even a bare carriage return.
 
 Positions

@@ -29,7 +29,7 @@ pub fn Channel.conflicts_with(self, other: Channel) -> Bool {
 }
 
 // Leaves out of a text what a reader can't see: invisible marks and the width of its spaces.
-fn as_seen(text: Str) -> Text {
+pub fn as_seen(text: Str) -> Text {
   var visible = ""
   for char in text.chars {
     if not unicode.is_default_ignorable(char) { visible.push_char(char) }

@@ -14,6 +14,7 @@ pub type Template { pub readonly channels: List<Channel> }
 // Why a template can't be used, whatever the other agencies' templates say.
 pub type Flaw =
   | unknown_line(line: Int)
+  | misplaced_comment(line: Int)
   | bad_name(line: Int)
   | outside_zone(line: Int)
   | repeated_zone(line: Int, name: Text)
@@ -24,6 +25,7 @@ pub type Flaw =
 pub fn Flaw.message(self) -> Text {
   match self {
     :unknown_line(line) => "line {line}: expected zone, shared or channel, and then a name"
+    :misplaced_comment(line) => "line {line}: a comment needs a line of its own"
     :bad_name(line) => "line {line}: the name is missing or has a control character"
     :outside_zone(line) => "line {line}: a channel has to come after a zone line"
     :repeated_zone(line, name) => "line {line}: zone \"{name}\" is already in the template"
@@ -48,6 +50,14 @@ fn with_line_feeds(text: Str) -> Text {
   plain
 }
 
+// Taken for part of a name, a comment would split a talkgroup. But "TAC #2" is a name.
+fn has_comment(name: Str) -> Bool {
+  channels.as_seen(name).words().any(word => {
+    rest = word.strip_prefix("#") else return false
+    not (rest.chars.first() is some(next) and unicode.is_digit(next))
+  })
+}
+
 pub fn parse(text: Str) -> Template {
   var listed = List<Channel>(), zone_keys = Set<Text>(), channel_keys = Set<Text>()
   var current_zone: Text? = none
@@ -60,6 +70,7 @@ pub fn parse(text: Str) -> Template {
     if words.is_empty() or words[0].starts_with("#") { continue }
     keyword = Keyword.from_name(words[0].lower_ascii()) else fail Flaw.unknown_line(line)
     name = words[1..].join(" ")
+    if has_comment(name) { fail Flaw.misplaced_comment(line) }
     if not channels.is_valid_name(name) { fail Flaw.bad_name(line) }
 
     match keyword {
