@@ -303,3 +303,13 @@ test "an old layout with a comment in a name stays until its template is correct
     expect rows("fire") == "Interop,3,8CALL90,yes" and rows("sheriff") == rows("fire")
   })
 }
+
+test "a template of a million bytes is read, and a larger one is unfittable" with scenarios {
+  with_county(() => {
+    write_file("in/fire.txt", "zone Z\nchannel First\n#".pad_end(1_000_000))
+    expect run_command(once).exit_code == 0 and rows("fire") == "Z,1,First,no"
+    write_file("in/fire.txt", "zone Z\nchannel Second\n#".pad_end(1_000_001))
+    expect run_command(once).exit_code == 1 and rows("fire") == "Z,1,First,no"
+    expect report_has("fire (previous layout left in place): the template is too large")
+  })
+}

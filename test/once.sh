@@ -9,6 +9,14 @@ printf 'zone Interop\nshared IOP 1\nchannel Car to Car\n' > in/sheriff.txt
 grep -qx 'Interop,2,IOP 1,yes' out/layouts/fire.csv
 grep -qx 'Interop,2,IOP 1,yes' out/layouts/sheriff.csv
 
+# A stray large file is refused for its size.
+truncate -s 300000000 in/dump.txt
+status=0
+timeout 10 "$PROGRAM" --once in out 2> log || status=$?
+test $status = 1
+grep -q 'dump (no layout): the template is too large' out/report.txt
+rm in/dump.txt
+
 # A named pipe doesn't hang it, among the templates or the layouts.
 mkfifo in/pipe.txt
 status=0
