@@ -41,6 +41,16 @@ pub fn agency_of(name: Str) -> Str? {
 
 // Fails only if the folder itself can't be read.
 pub fn read_all(path: Path) -> Contents {
+  // However large a file is, no more than a million bytes of it are taken in.
+  claim before io.Folder.read(_, _, limit) { limit <= 1_000_000 }
+  claim never uses files except [
+    io.Folder.open_to_read,
+    io.Folder.list_names,
+    io.Folder.stat,
+    io.Folder.is_open_for_writing,
+    io.Folder.read,
+  ]
+
   folder = io.Folder.open_to_read(path)
   var contents = Contents {}
   for name in folder.list_names() {
