@@ -3,13 +3,16 @@ import io
 import system
 import ./templates { Flaw, Template }
 
+const max_template_bytes = 1_000_000
+
 // Why a template's file can't be used.
-pub type Problem = flawed(Flaw) | unreadable(system.FsError) | being_written
+pub type Problem = flawed(Flaw) | unreadable(system.FsError) | too_large | being_written
 
 pub fn Problem.message(self) -> Text {
   match self {
     :flawed(flaw) => flaw.message()
     :unreadable(reason) => "the template can't be read: {reason}"
+    :too_large => "the template is too large, at over {max_template_bytes.with_commas()} bytes"
     :being_written => "the template is still being written"
   }
 }
@@ -17,7 +20,7 @@ pub fn Problem.message(self) -> Text {
 // Whether it may go away without any change to the file.
 pub fn Problem.may_pass(self) -> Bool {
   match self {
-    :flawed(_) => false
+    :flawed(_) | :too_large => false
     :unreadable(reason) => reason is not :not_file | :not_utf8 | :denied
     :being_written => true
   }
@@ -79,7 +82,8 @@ fn read_template(folder: io.Folder, name: Str) -> Template {
 
   // A pipe could block for ever, and the watch wouldn't see edits at the far end of a link.
   if before.kind != :file { fail Problem.unreadable(:not_file) }
-  bytes = folder.read(name)
+  if before.size > max_template_bytes { fail Problem.too_large }
+  bytes = folder.read(name, max_bytes: max_template_bytes)  // It may have grown since.
 
   // The first half of a template is usually a valid template, with channels missing.
   if folder.is_open_for_writing(name) == true or folder.stat(name) != before {

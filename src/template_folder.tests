@@ -53,6 +53,14 @@ test "a template isn't used until its writer has closed it" {
   expect read_all("in").templates.has("fire")
 }
 
+test "a file that's too large is refused for that, whatever else is wrong, and isn't retried" {
+  Fs.write_file("in/dump.txt", List.filled(1_000_001, u8(0xff)))
+  _writer = io.open_to_write("in/dump.txt")
+  contents = read_all("in")
+  expect contents.templates.keys() == ["fire"]
+  expect contents.problems["dump"] == :too_large and not contents.problems["dump"].may_pass()
+}
+
 test "a missing folder isn't taken for an empty one" {
   expect read_all("elsewhere") fails io.Error { reason: :missing, .. }
 }
