@@ -1,18 +1,7 @@
 # Notes
 
 ## Open questions
-- **How does a template say that a talkgroup is shared?** SPEC.md gives no format. Here each
-  template marks it with `shared`. A name alone doesn't make it so, since two agencies may each have
-  their own "Dispatch".
-- **May the program move a channel to another zone?** Here it never does, and only chooses
-  positions. So a zone with 17 channels is unfittable, and so is a template that puts a shared
-  talkgroup in another zone than the other agencies do.
-- **What happens when a template is removed?** Here its layout stays and still holds its shared
-  talkgroups in place, since radios may still carry it. Removing the layout too retires the agency.
-- **Will it run as root, or as the templates' owner?** If not, Linux won't say whether a template is
-  still open, so half of one whose save stalls for over 10 s is laid out until the rest arrives. A
-  talkgroup that only it carries can then lose its position. The alternative is to refuse it until
-  it's closed, which would refuse one whose time was merely set, until it's saved again.
+None.
 
 ## Rules that must always hold
 1. A firefighter and a deputy find a shared talkgroup in the same zone at the same knob position,
@@ -29,6 +18,7 @@
 
 ## Other rules
 Names
+- A name alone doesn't make a talkgroup shared, so two agencies may each have their own "Dispatch".
 - README.md says which channel names match. Their invisible marks are ignored too. A dash is any
   that Unicode calls one, including a minus sign, and a digit can be in any script.
 - A shared talkgroup's zone has to have exactly the same characters in every template, apart from
@@ -41,6 +31,8 @@ Names
 - Any of Unicode's line breaks ends a line of a template, even a bare carriage return.
 
 Positions
+- The program never moves a channel to another zone. So a zone with 17 channels is unfittable, and
+  so is a template that puts a shared talkgroup in another zone than the other agencies do.
 - A new shared talkgroup goes where the first template by name lists it, unless another shared
   talkgroup has that position. Reordering a template doesn't move it afterward. Its position is
   forgotten once no layout has it.
@@ -62,6 +54,8 @@ Conflicts
   part of. Where they do conflict with other edits, not every combination is tried.
 
 Files
+- When a template is removed, its layout stays and still holds its shared talkgroups in place, since
+  radios may still carry it. Removing the layout too retires the agency.
 - Names that start with `.` or `~`, or end with `#` or `~`, are an editor's and are passed over. Other
   names that don't end in .txt are listed in the report. Subfolders aren't read, and a template
   that's a symbolic link is unfittable.
