@@ -15,6 +15,11 @@ None.
    template fit.
 6. A crash, a power cut or a full disk never leaves a mix of old and new layouts.
 7. A template that I save is picked up without a restart.
+8. A channel that my template fixes is at that position in my layout. Otherwise the report says that
+   my template is unfittable, and my previous layout is left as it was.
+9. Once my template has fitted, no other agency's edit moves a channel that it fixes.
+10. A county with no `at` lines gets the layouts and report that it did before there were any, as
+    quickly.
 
 ## Other rules
 Names
@@ -34,22 +39,34 @@ Positions
 - The program never moves a channel to another zone. So a zone with 17 channels is unfittable, and
   so is a template that puts a shared talkgroup in another zone than the other agencies do.
 - A new shared talkgroup goes where the first template by name lists it, unless another shared
-  talkgroup has that position. Reordering a template doesn't move it afterward. Its position is
+  talkgroup has that position, or a fixed position rules it out. Fixed lines count in that list.
+  Reordering a template doesn't move it afterward, and nor does taking its `at` off. Its position is
   forgotten once no layout has it.
-- An agency's own channels take the lowest positions left over, in the template's order, so an edit
-  can shift them. They may use the position of a shared talkgroup that the agency doesn't carry.
+- An agency's own channels that aren't fixed take the lowest positions left over, in the template's
+  order, so an edit can shift them. Fixed or not, they may use the position of a shared talkgroup
+  that the agency doesn't carry.
+- Two shared talkgroups may be fixed at one position if no agency carries both.
 - If shared talkgroups have to move, those that most agencies carry are the first to be kept in
   place, and those that come from another zone are the last. One that's in a layout that was left in
-  place never moves.
+  place never moves, even for a template that fixes it elsewhere.
 - The search of a zone gives up after 20,000 dead ends, which can only happen if the zone has more
-  than sixteen shared talkgroups across the county. It then moves talkgroups that might have stayed,
-  or else reports the template as unfittable because the search took too long.
+  than sixteen shared talkgroups across the county, or has fixed positions. It then moves talkgroups
+  that might have stayed, or else reports the template as unfittable because the search took too
+  long.
 
 Conflicts
 - Unchanged templates win, then agencies that have a layout, then those that conflict with the
-  fewest others, and then the first by name.
+  fewest others, and then the first by name. What counts there is listing a talkgroup in different
+  zones, sharing it or not, or fixing it at different positions.
+- A template is unchanged if it lists its layout's channels, and each one that it fixes is already
+  at that position.
 - To move a shared talkgroup to another zone, or to start or stop sharing one, edit every template
-  that has it. The edited ones are unfittable until the last is saved, and then all change at once.
+  that has it. To move a fixed one, edit every template that fixes it. The edited ones are
+  unfittable until the last is saved, and then all change at once.
+- If a fixed position clashes directly with another, or with a layout left in place, that's the
+  reason that the report gives, whatever else stops the template from fitting. It gives one clash.
+  One with the layout of an agency that lost a conflict too comes last, since the two may only be
+  waiting for each other.
 - Edits that only fit together are let in together, and aren't held up by a conflict that they're no
   part of. Where they do conflict with other edits, not every combination is tried.
 
