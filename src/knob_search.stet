@@ -14,6 +14,8 @@ pub data Talkgroup {
   is_held: Bool,
   // The indexes of the other talkgroups that some radio carries along with this one.
   neighbors: List<Size>,
+  // The positions that it can't have, wherever the others are. 0 is unused.
+  is_barred: [Bool; 17] = [false; 17],
 }
 
 pub type NoPositions = impossible | gave_up
@@ -27,13 +29,22 @@ pub spec fn is_graph(talkgroups: [Talkgroup]) -> Bool {
   }
 }
 
-// Held talkgroups are where they're wanted, and no two neighbors have one position.
+// Held talkgroups are where they're wanted, none is where it's barred, and no two neighbors have
+// one position.
 pub spec fn solves(positions: [Position], talkgroups: [Talkgroup]) -> Bool {
   positions.size == talkgroups.size and every index in 0..talkgroups.size {
     (not talkgroups[index].is_held or positions[index] == talkgroups[index].wanted)
+      and not talkgroups[index].is_barred[positions[index]]
       and every other in talkgroups[index].neighbors {
         other < positions.size and positions[other] != positions[index]
       }
+  }
+}
+
+// There's a position for each talkgroup, and each may have any of them.
+spec fn is_roomy(talkgroups: [Talkgroup]) -> Bool {
+  talkgroups.size <= 16 and every talkgroup in talkgroups {
+    every position: Position { not talkgroup.is_barred[position] }
   }
 }
 
@@ -50,7 +61,9 @@ pub fn find(talkgroups: [Talkgroup], edit patience: Size) -> List<Position> {
   }
 
   claim if fails :gave_up {
-    patience == 0 and talkgroups.size > 16 and talkgroups.any(talkgroup => not talkgroup.is_held)
+    patience == 0
+      and not is_roomy(talkgroups)
+      and talkgroups.any(talkgroup => not talkgroup.is_held)
   }
 
   var search = Search.new(talkgroups)
@@ -81,6 +94,23 @@ data Node {
   unplaced_neighbors: Int,
 }
 
+// A barred position counts as one that a neighbor has, and never leaves.
+fn Node.new(talkgroup: Talkgroup) -> Node {
+  claim result.position is none
+  claim every position: Position {
+    result.neighbors_at[position] == if talkgroup.is_barred[position] { 1 } else { 0 }
+  }
+
+  var node = Node { unplaced_neighbors: talkgroup.neighbors.size }
+  for position in 1..=positions_per_zone {
+    if not talkgroup.is_barred[position] { continue }
+    node.neighbors_at[position] = 1
+    node.free_positions -= 1
+  }
+
+  node
+}
+
 type Search { talkgroups: [Talkgroup], nodes: List<Node> }
 
 fn Search.new(talkgroups: [Talkgroup]) -> Search {
@@ -88,8 +118,7 @@ fn Search.new(talkgroups: [Talkgroup]) -> Search {
   claim every position in result.placed() { position is none }
   claim if is_graph(talkgroups) { result.is_sound() }
 
-  nodes = talkgroups.map(talkgroup => Node { unplaced_neighbors: talkgroup.neighbors.size })
-  Search { talkgroups, nodes }
+  Search { talkgroups, nodes: talkgroups.map(Node.new) }
 }
 
 fn Search.can_go(self, index: Size, position: Position) -> Bool {
@@ -154,7 +183,7 @@ fn Search.place_the_rest(edit self, edit patience: Size) -> Bool {
     fails NoPositions.gave_up and patience == 0 and (old self).placed().has(none)
   }
 
-  claim if old @talkgroups.size <= 16 { succeeds and result }
+  claim if is_roomy(old @talkgroups) { succeeds and result }
 
   index = @hardest_unplaced() else return true
   spec start = @placed()
@@ -162,7 +191,7 @@ fn Search.place_the_rest(edit self, edit patience: Size) -> Bool {
   choices = @choices(index)
   proof one_is_open(@talkgroups, start, index)
   for at, position in choices {
-    invariant @talkgroups.size > 16 or (at == 0 and tried.is_empty())
+    invariant not is_roomy(@talkgroups) or (at == 0 and tried.is_empty())
     invariant @is_sound() and @talkgroups == old @talkgroups and @placed() == start
     invariant every failed in tried { is_dead_end(@talkgroups, start, index, failed) }
     invariant every failed in choices[..at] { is_dead_end(@talkgroups, start, index, failed) }

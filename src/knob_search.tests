@@ -36,6 +36,24 @@ test "running out of patience isn't reported as impossible" {
   expect positions(all_meeting(17), patience: 3) fails NoPositions.gave_up
 }
 
+test "a talkgroup isn't put where it's barred, even if it's held there" {
+  var talkgroups = [new_at(1, []), new_at(2, [])]
+  talkgroups[0].is_barred[1] = true
+  expect positions(talkgroups) == [3, 2]
+  talkgroups[0].is_held = true
+  expect positions(talkgroups) fails NoPositions.impossible
+}
+
+test "fifteen talkgroups that all meet are quickly ruled out of fourteen positions" {
+  var talkgroups = all_meeting(15)
+  for edit talkgroup in talkgroups {
+    talkgroup.is_barred[1] = true
+    talkgroup.is_barred[16] = true
+  }
+
+  expect positions(talkgroups, patience: 16) fails NoPositions.impossible
+}
+
 type Member = Int where 0 <= it < 7
 type Pick = Int where 1 <= it <= 3
 
@@ -47,6 +65,7 @@ fn fits_by_brute_force(talkgroups: [Talkgroup]) -> Bool {
     for index, pick in picks {
       talkgroup = talkgroups[index]
       if talkgroup.is_held and pick != talkgroup.wanted { is_valid = false }
+      if talkgroup.is_barred[pick] { is_valid = false }
       if talkgroup.neighbors.any(other => other < 7 and picks[other] == pick) { is_valid = false }
     }
 
@@ -60,6 +79,7 @@ fn fits_by_brute_force(talkgroups: [Talkgroup]) -> Bool {
 test "positions are found exactly when trying every way finds some" (
   meetings: [(Member, Member); 12],
   holds: [(Member, Pick); 2],
+  bars: [(Member, Pick); 5],
 ) {
   var talkgroups = List.filled(7, new_at(1, []))
   for position in 4..=16 {
@@ -70,6 +90,8 @@ test "positions are found exactly when trying every way finds some" (
   for (index, pick) in holds {
     talkgroups[index] = held_at(pick, talkgroups[index].neighbors)
   }
+
+  for (index, pick) in bars.first_items(each(0, 2, 5)) { talkgroups[index].is_barred[pick] = true }
 
   for (first, second) in meetings {
     if first == second { continue }
@@ -84,6 +106,7 @@ test "positions are found exactly when trying every way finds some" (
 
   for index, talkgroup in talkgroups {
     expect not talkgroup.is_held or found[index] == talkgroup.wanted
+    expect not talkgroup.is_barred[found[index]]
     expect talkgroup.neighbors.all(other => found[other] != found[index])
   }
 }

@@ -4,16 +4,18 @@ part of knob_search
 // Where each talkgroup is so far.
 spec fn Search.placed(self) -> [Position?] { @nodes.map(node => node.position) }
 
-// None of this talkgroup's neighbors is at the position.
+// This talkgroup isn't barred from the position, and none of its neighbors is there.
 spec fn is_open(
   talkgroups: [Talkgroup],
   placed: [Position?],
   index: Int,
   position: Position,
 ) -> Bool {
-  0 <= index < talkgroups.size and every other in talkgroups[index].neighbors {
-    other < placed.size and placed[other] != position
-  }
+  0 <= index < talkgroups.size
+    and not talkgroups[index].is_barred[position]
+    and every other in talkgroups[index].neighbors {
+      other < placed.size and placed[other] != position
+    }
 }
 
 // How often the talkgroups that are at this position list `index` as a neighbor.
@@ -37,7 +39,9 @@ spec fn Search.is_sound(self) -> Bool {
     })
     and every index in 0..@nodes.size {
       every position: Position {
-        @nodes[index].neighbors_at[position] == tally(@talkgroups, @placed(), index, position)
+        @nodes[index].neighbors_at[position]
+          == tally(@talkgroups, @placed(), index, position)
+            + if @talkgroups[index].is_barred[position] { 1 } else { 0 }
       }
     }
 }
@@ -109,10 +113,11 @@ spec fn completes(placed: [Position?], before: [Position?]) -> Bool {
   }
 }
 
-// The positions keep neighbors apart, and agree with those that are placed.
+// The positions aren't barred, keep neighbors apart, and agree with those that are placed.
 spec fn finishes(positions: [Position], talkgroups: [Talkgroup], placed: [Position?]) -> Bool {
   positions.size == talkgroups.size == placed.size and every index in 0..talkgroups.size {
     (placed[index] is none or placed[index] == positions[index])
+      and not talkgroups[index].is_barred[positions[index]]
       and every other in talkgroups[index].neighbors {
         other < positions.size and positions[other] != positions[index]
       }
@@ -245,9 +250,11 @@ proof fn trading_finishes(
 // With at most fifteen others, one of the sixteen positions is always left.
 proof fn one_is_open(talkgroups: [Talkgroup], placed: [Position?], index: Int) {
   require is_graph(talkgroups), 0 <= index < placed.size == talkgroups.size, placed[index] is none
-  claim placed.size > 16 or any position: Position { is_open(talkgroups, placed, index, position) }
+  claim not is_roomy(talkgroups)
+    or any position: Position { is_open(talkgroups, placed, index, position) }
 
-  if every position: Position { not is_open(talkgroups, placed, index, position) } {
+  if is_roomy(talkgroups)
+      and every position: Position { not is_open(talkgroups, placed, index, position) } {
     spec numbers = placed.map(each => if each is some(position) { Int(position) } else { 0 })
 
     pigeonhole(range_list(0, 17), number => number, numbers)
