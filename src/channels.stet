@@ -5,7 +5,7 @@ pub const positions_per_zone = 16
 
 pub type Position = Int where 1 <= it <= positions_per_zone
 
-// A position for each shared talkgroup, by its key.
+// Channels' positions, by their keys.
 pub type Positions = Map<Text, Position>
 
 pub type Channel {

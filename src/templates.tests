@@ -121,3 +121,71 @@ test "a line is refused just if one of its words begins a remark" (more: List<Wo
   expect not words.any(word => word.is_remark)
   expect (if keyword == "zone" { first.zone } else { first.name }) == name.join(" ")
 }
+
+test "a line that starts with at fixes its channel, and is otherwise read as usual" {
+  position = each(1..=16)
+  start = "{each("at", "AT", "aT")}{each(" ", "\t ")}{each("", "0", "0".repeat(30))}{position}"
+  keyword = each("shared", "Channel")
+  template = parse("zone Z\nchannel First\n  {start} {keyword} IOP 1\nchannel Last\n")
+  expect template.fixed == Map.of_pairs([("iop1", Position(position))])
+  expect template.channels
+    == parse("zone Z\nchannel First\n{keyword} IOP 1\nchannel Last\n").channels
+}
+
+test "an at anywhere else is part of a name" {
+  template = parse("zone at 3\nchannel Meet at 5\nshared at 5 channel B\n# at 17\n")
+  expect template.fixed.is_empty()
+  expect template.channels
+    == [Channel("Meet at 5", "at 3", false), Channel("at 5 channel B", "at 3", true)]
+}
+
+test "a position is 1 to 16, in the digits 0 to 9" {
+  digits = each(
+    "0",
+    "00",
+    "17",
+    "-1",
+    "+5",
+    "5.0",
+    "5,",
+    "1_0",
+    "0x5",
+    "five",
+    "\u{665}",
+    "\u{ff15}",
+    "261",
+    "18446744073709551621",
+  )
+  expect parse("zone Z\n\nat {digits} channel A") fails Flaw.bad_at(3)
+}
+
+test "any other line that starts with at is refused, with its number" {
+  line = each(
+    "at",
+    "at 5",
+    "at 5 A",
+    "at channel A",
+    "at 5 zone Y",
+    "at 5 at 6 channel A",
+    "at 5 # spare",
+    "at5 channel A",
+    "at 5 channel",
+    "at 5 shared A # calling",
+    "at 5 channel B",
+  )
+
+  _ = parse("zone Z\nchannel B\n{line}\n") catch flaw {
+    expect flaw.message().starts_with("line 3: ")
+    return
+  }
+
+  panic("the line was read")
+}
+
+expect parse("at 5 channel A") fails Flaw.outside_zone(1)
+
+test "a position can be fixed once in each zone" {
+  text = "zone Y\nat 3 channel A\nzone Z\nat 3 {each("shared", "channel")} B\n"
+  expect parse(text).fixed.size == 2
+  expect parse("{text}at 03 {each("shared", "channel")} C") fails Flaw.repeated_position(5, 3)
+}
