@@ -132,7 +132,7 @@ fn unchanged_agencies(all_templates: Map<Text, Template>, previous: County) -> S
 
   var unchanged = Set<Text>()
   for agency, template in all_templates {
-    if previous.layouts.get(agency) is some(layout) and has_same_channels(template, layout) {
+    if previous.layouts.get(agency) is some(layout) and is_unchanged(template, layout) {
       unchanged.add(agency)
     }
   }
@@ -144,11 +144,14 @@ fn identity(channel: Channel) -> (Text, Text, Bool) {
   (channel.key, channel.zone, channel.is_shared)
 }
 
-fn has_same_channels(template: Template, layout: Layout) -> Bool {
+fn is_unchanged(template: Template, layout: Layout) -> Bool {
   claim result == rules.is_unchanged(template, layout)
 
   Set.of(template.channels.map(identity))
-    == Set.of(layout.slots.map(slot => identity(slot.channel)))
+      == Set.of(layout.slots.map(slot => identity(slot.channel)))
+    and layout.slots.all(slot => {
+      template.fixed.get(slot.channel.key) is not some(position) or slot.position == position
+    })
 }
 
 fn try_to_place(

@@ -113,3 +113,10 @@ test "the pair are let in whatever the others do, and change nothing for them" (
   layouts = previous.map(pair => (pair.0[..], pair.1[..]))
   expect refused_beside_a_pair(edits, layouts) == refused(edits, layouts)
 }
+
+test "a template that fixes a channel where it already is counts as unchanged" {
+  previous = [("ems", "Z: *A=1 e=2"), ("fire", "Z: *A=1 f=2")]
+  expect refused([("ems", "Z: *A@2 e"), ("fire", each("Z: *A@1 f", "Z: *A f@2"))], previous)
+    == "ems"
+  expect refused([("fire", each("Z: *A@3 f", "Z: *A f@1"))], previous) == "fire"
+}

@@ -19,7 +19,7 @@ pub type Obstacle =
 pub spec fn Obstacle.is_timeout(self) -> Bool { self is :no_positions(_, :gave_up) }
 
 // What an agency's radios are to carry. A kept layout isn't rebuilt, so nothing in it can move.
-type Radio { agency: Str, channels: List<read Channel>, is_kept: Bool }
+type Radio { agency: Str, channels: List<read Channel>, fixed: Positions, is_kept: Bool }
   claim @channels.all_distinct(channel => channel.key)
 
 // Returns each shared talkgroup's position, by its key. The accepted agencies are to carry their
@@ -62,14 +62,14 @@ fn radios_of(
     if accepted.has(agency) { continue }
     var carried = List<read Channel>()
     for slot in layout.slots { carried.push(slot.channel) }
-    radios.push(Radio { agency, channels: carried, is_kept: true })
+    radios.push(Radio { agency, channels: carried, fixed: Positions(), is_kept: true })
   }
 
   for agency, template in all_templates {
     if not accepted.has(agency) { continue }
     var carried = List<read Channel>()
     for channel in template.channels { carried.push(channel) }
-    radios.push(Radio { agency, channels: carried, is_kept: false })
+    radios.push(Radio { agency, channels: carried, fixed: template.fixed, is_kept: false })
   }
 
   radios
@@ -171,20 +171,20 @@ fn add_radio(edit by_name: Map<Text, Zone>, radio: Radio, previous: Map<Text, Pl
     invariant every positions: Positions {
       allow_all(by_name, positions)
         == (allow_all(old by_name, positions) and every done, listed in groups {
-          _rest.has(done) or zones.suit(positions, listed, radio.is_kept, previous)
+          _rest.has(done) or suit_part(positions, listed, radio, previous)
         })
     }
 
     prove every channel in members { radio.channels.has(channel) and channel.zone == name }
     prove every channel in radio.channels { channel.zone != name or members.has(channel) }
     if members.any(channel => channel.is_shared) {
-      add_members(edit by_name, name, members, radio.is_kept, previous)
+      add_members(edit by_name, name, members, radio, previous)
     }
   }
 
   prove every positions: Positions {
-    zones.suit(positions, radio.channels, radio.is_kept, previous)
-      == every _, listed in groups { zones.suit(positions, listed, radio.is_kept, previous) }
+    suit_part(positions, radio.channels, radio, previous)
+      == every _, listed in groups { suit_part(positions, listed, radio, previous) }
   } by {
     suits_by_zone(positions, radio, groups, previous)
   }
@@ -194,12 +194,13 @@ fn add_members(
   edit by_name: Map<Text, Zone>,
   name: Str,
   members: [read Channel],
-  is_kept: Bool,
+  radio: Radio,
   previous: Map<Text, Place>,
 ) {
   proved require are_named(by_name, previous) and members.all_distinct(channel => channel.key)
   proved require every channel in members {
-    channel.zone == name and (not is_kept or not channel.is_shared or previous.has(channel.key))
+    channel.zone == name
+      and (not radio.is_kept or not channel.is_shared or previous.has(channel.key))
   }
 
   claim are_named(by_name, previous)
@@ -211,8 +212,10 @@ fn add_members(
 
   claim every positions: Positions {
     allow_all(by_name, positions)
-      == (allow_all(old by_name, positions) and zones.suit(positions, members, is_kept, previous))
+      == (allow_all(old by_name, positions) and suit_part(positions, members, radio, previous))
   }
 
-  by_name.get_or_insert(name, Zone.new(name)).add(members, is_kept, previous)
+  edit zone = by_name.get_or_insert(name, Zone.new(name))
+  zone.add(members, radio.is_kept, previous)
+  zone.fix(members, radio.fixed)
 }

@@ -62,3 +62,39 @@ test "agencies have to agree on a talkgroup's zone, and on whether it's shared" 
   expect placed([("sheriff", other)], [("fire", "Z: *A=1")]) fails Obstacle.disagreement(_)
   expect placed([("fire", "Z: A"), ("sheriff", "Y: A")]) == ""
 }
+
+test "a talkgroup is fixed for everyone, and takes its position from a new one" {
+  expect placed([("fire", "Z: *A *B"), ("sheriff", each("Z: *B@1", "Z: *B@1 *A"))]) == "a=3 b=1"
+}
+
+test "an own channel's position is kept from just the talkgroups that its radio has in that zone" {
+  previous = [("ems", "Z: *A=1"), ("fire", "Z: *B=1 Y: *C=1")]
+  agencies = [("ems", "Z: *A x@1 Y: y@2"), ("fire", "Z: *B Y: *C"), ("parks", "Y: p *D")]
+  expect placed(agencies, previous) == "a=2 b=1 c=1 d=2"
+}
+
+test "two talkgroups can be fixed at one position, unless an agency carries both" {
+  agencies = [("ems", "Z: *A@4"), ("fire", "Z: *B@4")]
+  expect placed(agencies) == "a=4 b=4"
+  expect placed(agencies + [("parks", "Z: *A *B")]) fails Obstacle.no_positions("Z", :impossible)
+}
+
+test "a talkgroup makes way for a fixed one only if it has to, however many carry it" {
+  previous = [("ems", "Z: *A=1 *C=2"), ("fire", "Z: *B=3 *C=2"), ("parks", "Z: *B=3")]
+  others = [("fire", "Z: *B *C"), ("parks", "Z: *B")]
+  expect placed(others + [("ems", "Z: *A@3 *C")], previous) == "a=3 b=3 c=2"
+  expect placed(others + [("ems", "Z: *A@2 *C")], previous) == "a=2 b=3 c=4"
+}
+
+test "a kept layout holds its talkgroups against a fixed position" {
+  kept = [("parks", "Z: *A=3 p=4")]
+  expect placed(
+    [("fire", each("Z: *A@4", "Z: *A x@3", "Z: *A *B@3"))],
+    kept,
+  ) fails Obstacle.no_positions("Z", :impossible)
+  expect placed([("fire", "Z: *A@3 *B@4")], kept) == "a=3 b=4"
+}
+
+test "taking at off a talkgroup leaves it where it is" {
+  expect placed([("fire", "Z: *A")], [("fire", "Z: *A=9")]) == "a=9"
+}

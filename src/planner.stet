@@ -30,6 +30,35 @@ pub fn plan(all_templates: Map<Text, Template>, previous: County) -> Plan {
     }
   }
 
+  // Rule 8: a channel that a template fixes is at that position, unless the template is refused.
+  claim every agency, template in all_templates {
+    result.refusals.has(agency)
+      or (result.county.layouts.get(agency) is some(layout)
+        and rules.are_as_fixed(layout.slots, template))
+  }
+
+  // Rule 9: a template that's used will count as unchanged next time. And whatever the others say,
+  // a channel that's already where its template fixes it stays there, even if that one is refused.
+  claim every agency, template in all_templates {
+    result.refusals.has(agency)
+      or (result.county.layouts.get(agency) is some(layout)
+        and rules.is_unchanged(template, layout))
+  }
+
+  claim every agency, template in all_templates {
+    if previous.layouts.get(agency) is some(before)
+        and result.county.layouts.get(agency) is some(after) {
+      every was in before.slots {
+        every now in after.slots {
+          if now.channel.key == was.channel.key
+              and template.fixed.get(was.channel.key) == was.position {
+            now.position == was.position
+          }
+        }
+      }
+    }
+  }
+
   // Rule 4: a template that hasn't changed is never refused.
   claim every agency, template in all_templates {
     if previous.layouts.get(agency) is some(layout) and rules.is_unchanged(template, layout) {
@@ -77,7 +106,9 @@ fn next_layouts(
   previous: County,
 ) -> Map<Text, Layout> {
   proved require every agency, template in all_templates {
-    decision.refusals.has(agency) or rules.has_room(template, decision.positions)
+    decision.refusals.has(agency)
+      or (rules.has_room(template, decision.positions)
+        and rules.is_respected(template, decision.positions))
   }
 
   claim every agency: Text {
@@ -100,39 +131,51 @@ fn next_layouts(
   next
 }
 
-// The agency's own channels fill the positions that are left over, in the template's order.
+// Returns none for a channel that takes whatever is left over.
+fn set_position(channel: Channel, template: Template, shared_positions: Positions) -> Position? {
+  if channel.is_shared {
+    shared_positions.get(channel.key)
+  } else {
+    template.fixed.get(channel.key)
+  }
+}
+
+// Own channels that aren't fixed fill the positions that are left over, in the template's order.
 fn lay_out(template: Template, shared_positions: Positions) -> Layout {
   proved require rules.has_room(template, shared_positions)
+  proved require rules.is_respected(template, shared_positions)
   claim carries(result.slots, template.channels) and rules.is_at(result, shared_positions)
+  claim rules.are_as_fixed(result.slots, template)
 
   // Rule 2: the slots always pass the layout's check.
   claim every Layout.of(_) returned layout { layout is not none }
 
   var taken = Set<(Str, Position)>()
   for at, channel in template.channels {
-    invariant is_taken_by(taken, template.channels, shared_positions, at, [])
+    invariant is_taken_by(taken, template, shared_positions, at, [])
 
-    if channel.is_shared { taken.add((channel.zone, shared_positions[channel.key])) }
+    if set_position(channel, template, shared_positions) is some(position) {
+      taken.add((channel.zone, position))
+    }
   }
 
   var slots = List<Slot>()
   for at, channel in template.channels {
     invariant carries(slots, template.channels[..at]) and layouts.has_no_repeats(slots)
-    invariant is_taken_by(taken, template.channels, shared_positions, template.channels.size, slots)
+    invariant is_taken_by(taken, template, shared_positions, template.channels.size, slots)
     invariant every slot in slots {
-      if slot.channel.is_shared {
-        shared_positions.get(slot.channel.key) == slot.position
+      if set_position(slot.channel, template, shared_positions) is some(set) {
+        slot.position == set
       } else {
         every other in template.channels {
-          not other.is_shared
-            or other.zone != slot.channel.zone
-            or shared_positions.get(other.key) != slot.position
+          other.zone != slot.channel.zone
+            or set_position(other, template, shared_positions) != slot.position
         }
       }
     }
 
-    position = if channel.is_shared {
-      shared_positions[channel.key]
+    position = if set_position(channel, template, shared_positions) is some(set) {
+      set
     } else {
       proof one_is_free(taken, template, shared_positions, slots)
       first_free(channel.zone, taken)

@@ -18,6 +18,14 @@ test "a full zone is used to its last position" {
     == [2, 3, 4, 5, 6, 7, 8, 9, 10, 11, 12, 13, 14, 15, 16, 1]
 }
 
+test "a fixed channel has its position, even if it's listed last, and the others fill the rest" {
+  agencies = [("fire", "Z: a b *X c@1 d@16 Main: e f@1"), ("sheriff", "Z: g *Y@2 *X h")]
+  expect plan(templates_of(agencies), County.empty()).county == county_of([
+    ("fire", "Z: a=2 b=4 *X=3 c=1 d=16 Main: e=2 f=1"),
+    ("sheriff", "Z: g=1 *Y=2 *X=3 h=4"),
+  ])
+}
+
 test "a refused template keeps its layout, and the others still agree with it" {
   previous = county_of([("fire", "Z: *X=5 a=1"), ("sheriff", "Z: *X=5")])
   made = plan(templates_of([("fire", "Y: *X"), ("sheriff", "Z: *X b")]), previous)

@@ -1,7 +1,7 @@
 // What it means for templates to fit, in the words of the rules. Only claims use this module, and
 // it doesn't use the code that they're about.
 import ./channels { Channel, Positions }
-import ./layouts { County, Layout }
+import ./layouts { County, Layout, Slot }
 import ./templates { Template }
 
 // The accepted agencies are to carry their templates, and the others their previous layouts.
@@ -68,6 +68,20 @@ pub spec fn has_room(template: Template, positions: Positions) -> Bool {
   }
 }
 
+// Each shared talkgroup that the template fixes is there, and none of the others that it carries is
+// where it fixes a channel.
+pub spec fn is_respected(template: Template, positions: Positions) -> Bool {
+  every pinned in template.channels {
+    if template.fixed.get(pinned.key) is some(position) {
+      every ours in template.channels {
+        if ours.is_shared and ours.zone == pinned.zone {
+          (positions.get(ours.key) == position) == (ours.key == pinned.key)
+        }
+      }
+    }
+  }
+}
+
 pub spec fn is_at(layout: Layout, positions: Positions) -> Bool {
   every slot in layout.slots {
     if slot.channel.is_shared { positions.get(slot.channel.key) == slot.position }
@@ -76,7 +90,8 @@ pub spec fn is_at(layout: Layout, positions: Positions) -> Bool {
 
 pub spec fn Lineup.fits(self, positions: Positions) -> Bool {
   (every agency, template in @all_templates {
-    not @accepted.has(agency) or has_room(template, positions)
+    not @accepted.has(agency)
+      or (has_room(template, positions) and is_respected(template, positions))
   })
     and every agency, layout in @previous.layouts {
       @accepted.has(agency) or is_at(layout, positions)
@@ -109,7 +124,15 @@ spec fn is_same_channel(first: Channel, second: Channel) -> Bool {
   first.key == second.key and first.zone == second.zone and first.is_shared == second.is_shared
 }
 
-// The template lists just the channels that the layout has, in whatever order or spelling.
+// Each of these channels that the template fixes is at that position.
+pub spec fn are_as_fixed(slots: [Slot], template: Template) -> Bool {
+  every slot in slots {
+    if template.fixed.get(slot.channel.key) is some(position) { slot.position == position }
+  }
+}
+
+// The template lists just the channels that the layout has, in whatever order or spelling, and
+// those that it fixes are already there.
 pub spec fn is_unchanged(template: Template, layout: Layout) -> Bool {
   (every channel in template.channels {
     any slot in layout.slots { is_same_channel(slot.channel, channel) }
@@ -117,4 +140,5 @@ pub spec fn is_unchanged(template: Template, layout: Layout) -> Bool {
     and every slot in layout.slots {
       any channel in template.channels { is_same_channel(slot.channel, channel) }
     }
+    and are_as_fixed(layout.slots, template)
 }

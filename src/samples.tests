@@ -4,10 +4,12 @@ import ./channels { Channel, Position }
 import ./layouts { County, Layout, Slot }
 import ./templates { Template }
 
-// "Interop: *A b" has the shared talkgroup A and the agency's own channel b.
+// "Interop: *A b" has the shared talkgroup A and the agency's own channel b, and "b@3" fixes it.
 pub fn template_text(short: Str) -> Text {
   var text = ""
-  for word in short.words() {
+  for whole in short.words() {
+    (word, position) = whole.cut('@')
+    if position is some(digits) { text.add("at {digits} ") }
     if word.strip_suffix(":") is some(zone) {
       text.add("zone {zone}\n")
     } else if word.strip_prefix("*") is some(name) {

@@ -1,7 +1,7 @@
 // One zone's shared talkgroups across the county, and which of them have to move.
 part proofs/zones
 
-import ./channels { Channel, Position, Positions }
+import ./channels { Channel, Position, Positions, positions_per_zone }
 import ./knob_search { Talkgroup, solves }
 import ./layouts { Place }
 
@@ -59,10 +59,18 @@ pub spec fn suit(
   }
 }
 
+// One radio's shared talkgroups are where it fixes them, and not where it fixes anything else.
+pub spec fn respect(positions: Positions, listed: [read Channel], fixed: Positions) -> Bool {
+  every pinned in listed {
+    if fixed.get(pinned.key) is some(position) { make_way(positions, listed, pinned, position) }
+  }
+}
+
 // The positions meet all that this zone has been told.
 pub spec fn Zone.allows(self, positions: Positions) -> Bool {
   every index in 0..@keys.size {
-    positions.has(@keys[index])
+    positions.get(@keys[index]) is some(position)
+      and not @talkgroups[index].is_barred[position]
       and (not @talkgroups[index].is_held
         or positions.get(@keys[index]) == @talkgroups[index].wanted)
       and every other in @talkgroups[index].neighbors {
@@ -178,6 +186,63 @@ fn Zone.keep_apart(edit self, index: Size, others: [Size]) {
     @talkgroups[index].neighbors.push_unique(other)
     @talkgroups[other].neighbors.push_unique(index)
   }
+}
+
+// Takes in the positions that one radio fixes in this zone, once its channels have been added.
+pub fn Zone.fix(edit self, members: [read Channel], fixed: Positions) {
+  proved require every channel in members {
+    channel.zone == @name and (not channel.is_shared or @indexes.has(channel.key))
+  }
+
+  claim @is_the_same_but_for_rules(old self)
+  claim every positions: Positions {
+    @allows(positions) == ((old self).allows(positions) and respect(positions, members, fixed))
+  }
+
+  for pinned in members {
+    if fixed.get(pinned.key) is some(position) { @reserve(position, pinned, members) }
+  }
+}
+
+// No other talkgroup on the radio can have the position, and `pinned` can have no other.
+fn Zone.reserve(edit self, position: Position, pinned: Channel, members: [read Channel]) {
+  proved require pinned.zone == @name and every channel in members {
+    channel.zone == @name and (not channel.is_shared or @indexes.has(channel.key))
+  }
+
+  claim @is_the_same_but_for_rules(old self)
+  claim every positions: Positions {
+    @allows(positions)
+      == ((old self).allows(positions) and make_way(positions, members, pinned, position))
+  }
+
+  for channel in members {
+    if not channel.is_shared { continue }
+    index = @indexes[channel.key]
+    if channel.key == pinned.key { @bar_all_but(index, position) } else { @bar(index, position) }
+  }
+}
+
+fn Zone.bar_all_but(edit self, index: Size, position: Position) {
+  proved require index < @keys.size
+  claim @is_the_same_but_for_rules(old self)
+  claim every positions: Positions {
+    @allows(positions) == ((old self).allows(positions) and positions.get(@keys[index]) == position)
+  }
+
+  for other in 1..=positions_per_zone {
+    if other != position { @bar(index, other) }
+  }
+}
+
+fn Zone.bar(edit self, index: Size, position: Position) {
+  proved require index < @keys.size
+  claim @is_the_same_but_for_rules(old self)
+  claim every positions: Positions {
+    @allows(positions) == ((old self).allows(positions) and positions.get(@keys[index]) != position)
+  }
+
+  @talkgroups[index].is_barred[position] = true
 }
 
 // The talkgroup was in this zone before, at the position that it's given.

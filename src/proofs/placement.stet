@@ -4,12 +4,14 @@ part of placement
 // ## Radios
 spec fn is_for_layout(radio: Radio, layout: layouts.Layout) -> Bool {
   radio.is_kept
+    and radio.fixed.is_empty()
     and radio.channels.size == layout.slots.size
     and every at in 0..layout.slots.size { radio.channels[at] == layout.slots[at].channel }
 }
 
 spec fn is_for_template(radio: Radio, template: Template) -> Bool {
   not radio.is_kept
+    and identical(radio.fixed, template.fixed)
     and radio.channels.size == template.channels.size
     and every at in 0..template.channels.size { radio.channels[at] == template.channels[at] }
 }
@@ -66,10 +68,19 @@ spec fn are_known(radios: [Radio], previous: Map<Text, Place>) -> Bool {
   every radio in radios { is_known(radio, previous) }
 }
 
+// The positions suit these of the radio's channels.
+spec fn suit_part(
+  positions: Positions,
+  listed: [read Channel],
+  radio: Radio,
+  previous: Map<Text, Place>,
+) -> Bool {
+  zones.suit(positions, listed, radio.is_kept, previous)
+    and zones.respect(positions, listed, radio.fixed)
+}
+
 spec fn suit_all(positions: Positions, radios: [Radio], previous: Map<Text, Place>) -> Bool {
-  every radio in radios {
-    zones.suit(positions, radio.channels, radio.is_kept, previous)
-  }
+  every radio in radios { suit_part(positions, radio.channels, radio, previous) }
 }
 
 spec fn stays(channel: Channel, positions: Positions, previous: Map<Text, Place>) -> Bool {
@@ -118,10 +129,11 @@ proof fn same_fit(radios: [Radio], lineup: rules.Lineup, places: Map<Text, Place
   } by {
     prove every radio in radios {
       if lineup.accepted.has(radio.agency) {
-        zones.suit(positions, radio.channels, radio.is_kept, places)
-          == rules.has_room(lineup.all_templates[radio.agency], positions)
+        suit_part(positions, radio.channels, radio, places)
+          == (rules.has_room(lineup.all_templates[radio.agency], positions)
+            and rules.is_respected(lineup.all_templates[radio.agency], positions))
       } else {
-        zones.suit(positions, radio.channels, radio.is_kept, places)
+        suit_part(positions, radio.channels, radio, places)
           == rules.is_at(lineup.previous.layouts[radio.agency], positions)
       }
     }
@@ -191,8 +203,7 @@ spec fn has_added(
   })
     and every positions: Positions {
       allow_all(by_name, positions)
-        == (allow_all(before, positions)
-          and zones.suit(positions, radio.channels, radio.is_kept, previous))
+        == (allow_all(before, positions) and suit_part(positions, radio.channels, radio, previous))
     }
 }
 
@@ -210,8 +221,8 @@ proof fn suits_by_zone(
     every channel in members { radio.channels.has(channel) }
   }
 
-  claim zones.suit(positions, radio.channels, radio.is_kept, previous)
-    == every _, listed in groups { zones.suit(positions, listed, radio.is_kept, previous) }
+  claim suit_part(positions, radio.channels, radio, previous)
+    == every _, listed in groups { suit_part(positions, listed, radio, previous) }
 }
 
 proof fn zones_are_apart(by_name: Map<Text, Zone>, radios: [Radio], previous: Map<Text, Place>) {

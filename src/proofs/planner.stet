@@ -13,6 +13,7 @@ spec fn is_laid_out(
     next is some(layout)
       and carries(layout.slots, template.channels)
       and rules.is_at(layout, decision.positions)
+      and rules.are_as_fixed(layout.slots, template)
   } else {
     next == previous.layouts.get(agency)
   }
@@ -43,28 +44,30 @@ proof fn layouts_agree(
 }
 
 // Where the template's channel at this index is so far, or 0 if it has no position yet.
-spec fn position_at(listed: [Channel], shared_positions: Positions, slots: [Slot], at: Int) -> Int {
-  if not 0 <= at < listed.size { return 0 }
-  if listed[at].is_shared {
-    position = shared_positions.get(listed[at].key) else return 0
-    return position
-  }
-
+spec fn position_at(
+  template: Template,
+  shared_positions: Positions,
+  slots: [Slot],
+  at: Int,
+) -> Int {
+  if not 0 <= at < template.channels.size { return 0 }
+  if set_position(template.channels[at], template, shared_positions) is some(set) { return set }
   if at < slots.size { Int(slots[at].position) } else { 0 }
 }
 
-// `taken` has just the places of the slots, and of the shared talkgroups among the first `count`.
+// `taken` has just the places of the slots, and those that are set among the first `count`.
 spec fn is_taken_by(
   taken: Set<(Str, Position)>,
-  listed: [Channel],
+  template: Template,
   shared_positions: Positions,
   count: Int,
   slots: [Slot],
 ) -> Bool {
+  listed = template.channels
   count <= listed.size and every zone: Text {
     every position: Position {
       taken.has((zone, position)) == any at in 0..count {
-        listed[at].zone == zone and position_at(listed, shared_positions, slots, at) == position
+        listed[at].zone == zone and position_at(template, shared_positions, slots, at) == position
       }
     }
   }
@@ -79,14 +82,15 @@ proof fn one_is_free(
 ) {
   spec listed = template.channels
 
-  require slots.size < listed.size, not listed[slots.size].is_shared
-  require is_taken_by(taken, listed, shared_positions, listed.size, slots)
+  require slots.size < listed.size,
+    set_position(listed[slots.size], template, shared_positions) is none
+  require is_taken_by(taken, template, shared_positions, listed.size, slots)
 
   claim any position: Position { not taken.has((listed[slots.size].zone, position)) }
 
   spec zone = listed[slots.size].zone
   if every position: Position { taken.has((zone, position)) } {
-    spec used = positions_in(listed, shared_positions, slots, zone, listed.size)
+    spec used = positions_in(template, shared_positions, slots, zone, listed.size)
 
     // Its channels would be at 1 to 16, and the next one at 0.
     prove every number in 1..17 { taken.has((zone, Position(number))) and used.has(number) }
@@ -96,20 +100,23 @@ proof fn one_is_free(
 
 // Where each of a zone's channels is so far, among the template's first `count`.
 spec fn positions_in(
-  listed: [Channel],
+  template: Template,
   shared_positions: Positions,
   slots: [Slot],
   zone: Text,
   count: Int,
 ) -> [Int] {
+  spec listed = template.channels
+
   require 0 <= count <= listed.size
+
   claim result.size == listed[..count].count(other => other.zone == zone)
   claim every at in 0..count {
-    listed[at].zone != zone or result.has(position_at(listed, shared_positions, slots, at))
+    listed[at].zone != zone or result.has(position_at(template, shared_positions, slots, at))
   }
 
   if count == 0 { return [] }
-  earlier = positions_in(listed, shared_positions, slots, zone, count - 1)
-  if listed[count - 1].zone != zone { return earlier }
-  earlier + [position_at(listed, shared_positions, slots, count - 1)]
+  earlier = positions_in(template, shared_positions, slots, zone, count - 1)
+  if template.channels[count - 1].zone != zone { return earlier }
+  earlier + [position_at(template, shared_positions, slots, count - 1)]
 }

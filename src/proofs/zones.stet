@@ -1,7 +1,21 @@
 // Why a zone's talkgroups only move if they have to.
 part of zones
 
-// Only holds and neighbors may differ.
+// Among the radio's shared talkgroups in its zone, `pinned` has the position and no other does.
+pub spec fn make_way(
+  positions: Positions,
+  listed: [read Channel],
+  pinned: Channel,
+  position: Position,
+) -> Bool {
+  every ours in listed {
+    if ours.is_shared and ours.zone == pinned.zone {
+      (positions.get(ours.key) == position) == (ours.key == pinned.key)
+    }
+  }
+}
+
+// Only holds, neighbors and barred positions may differ.
 spec fn Zone.is_the_same_but_for_rules(self, before: Zone) -> Bool {
   @name == before.name
     and @keys == before.keys
