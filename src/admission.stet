@@ -1,7 +1,7 @@
 // Decides which templates to use when they don't all fit together.
 part proofs/admission
 
-import ./channels { Channel, Positions }
+import ./channels { Channel, Position, Positions }
 import ./knob_search { has_given_up }
 import ./layouts { County, Layout }
 import ./placement { Obstacle }
@@ -217,19 +217,38 @@ fn fitting_edits(
   }
 }
 
+// A channel as one template lists it.
+data Wish { channel: read Channel, fixed_at: Position? }
+
+fn wishes_of(template: Template) -> List<Wish> {
+  var wishes = List<Wish>()
+  for channel in template.channels {
+    wishes.push(Wish { channel, fixed_at: template.fixed.get(channel.key) })
+  }
+
+  wishes
+}
+
+// Both are for the same key.
+fn Wish.conflicts_with(self, other: Wish) -> Bool {
+  are_both_fixed = @fixed_at is not none and other.fixed_at is not none
+  @channel.conflicts_with(other.channel)
+    or (@channel.is_shared and are_both_fixed and @fixed_at != other.fixed_at)
+}
+
 // Agencies that have a layout go first. Then come those that conflict with the fewest others, so
 // that one template's typo doesn't become the standard for the rest.
 fn order_of_turns(all_templates: Map<Text, Template>, previous: County) -> List<Text> {
   claim every agency: Text { result.has(agency) == all_templates.has(agency) }
 
-  var by_key = Map<Str, List<read Channel>>()
+  var by_key = Map<Str, List<Wish>>()
   for _, template in all_templates {
-    for channel in template.channels { by_key.get_or_insert(channel.key, []).push(channel) }
+    for wish in wishes_of(template) { by_key.get_or_insert(wish.channel.key, []).push(wish) }
   }
 
   ranks = all_templates.map((agency, template) => {
-    conflicts = template.channels.sum(channel => {
-      by_key[channel.key].count(other => channel.conflicts_with(other))
+    conflicts = wishes_of(template).sum(wish => {
+      by_key[wish.channel.key].count(other => wish.conflicts_with(other))
     })
 
     (not previous.layouts.has(agency), conflicts, agency)

@@ -120,3 +120,36 @@ test "a template that fixes a channel where it already is counts as unchanged" {
     == "ems"
   expect refused([("fire", each("Z: *A@3 f", "Z: *A f@1"))], previous) == "fire"
 }
+
+test "the odd one out is refused for a position too, and a tie goes to the first name" {
+  expect refused([("ems", "Z: *A@6"), ("fire", "Z: *A@9"), ("sheriff", "Z: *A@9")]) == "ems"
+  expect refused([("ems", "Z: *A@6"), ("fire", "Z: *A@9"), ("sheriff", "Z: *A")]) == "fire"
+}
+
+test "own channels that are fixed at different positions don't count as a conflict" {
+  agencies = [("ems", "Z: *A@6 x@1"), ("fire", "Z: *A@9"), ("parks", "Z: x@2")]
+  expect refused(agencies) == "fire"
+}
+
+test "a talkgroup whose zone and position both differ counts once" {
+  expect refused([("ems", "Y: *A@6"), ("fire", "Z: *A"), ("parks", "X: *A@9")]) == "fire parks"
+}
+
+test "a fixed talkgroup moves once every template that fixes it has been edited" {
+  expect refused([("ems", "Z: *A@6"), ("fire", "Z: *A@6"), ("sheriff", "Z: *A@1")], settled)
+    == "ems fire"
+  moved = [("ems", "Z: *A@6"), ("fire", "Z: *A@6"), ("sheriff", each("Z: *A@6", "Z: *A"))]
+  expect refused(moved, settled) == ""
+  expect refused(moved + [("parks", "Z: *A@1")], settled) == "parks"
+}
+
+test "nor is that held up by two other edits that fix a talkgroup differently" {
+  previous = settled + [("jail", "Z: *D=2"), ("parks", "Z: *D=2")]
+  moved = [("ems", "Z: *A@6"), ("fire", "Z: *A@6"), ("sheriff", "Z: *A@6")]
+  expect refused(moved + [("jail", "Z: *D@3"), ("parks", "Z: *D@4")], previous) == "jail parks"
+}
+
+test "an edit that leaves a fixed talkgroup alone isn't pushed out by those that would move it" {
+  expect refused([("ems", "Z: *A@6"), ("fire", "Z: *A@6"), ("sheriff", "Z: *A@1 s")], settled)
+    == "ems fire"
+}
