@@ -2,6 +2,7 @@
 import printf
 import unicode
 import ./channels { Channel }
+import ./clashes { Clash, Pin }
 import ./layouts { County, Slot }
 import ./placement { Listing, Obstacle }
 import ./planner { Plan }
@@ -15,8 +16,40 @@ pub fn unfittable(contents: Contents, plan: Plan) -> Map<Text, Text> {
 
   var reasons = Map<Text, Text>()
   for agency, problem in contents.problems { reasons[agency] = problem.message() }
-  for agency, obstacle in plan.refusals { reasons[agency] = explain(agency, obstacle) }
+  for agency, obstacle in plan.refusals {
+    reasons[agency] = match clashes.find(agency, contents.templates, plan) {
+      some(clash) => explain_clash(agency, clash)
+      none => explain(agency, obstacle)
+    }
+  }
+
   reasons
+}
+
+fn explain_clash(agency: Str, clash: Clash) -> Text {
+  match clash {
+    :two_positions(ours, theirs) =>
+      "\"{ours.name}\" is {describe_pin(agency, ours)}, but {describe_pin(agency, theirs)}"
+    :two_channels(first, second, zone, carrier) => {
+      both = [first, second].map(pin => "\"{pin.name}\" is {describe_pin(agency, pin)}")
+      owner = if carrier == agency { "this template" } else { carrier[..] }
+      "{both.join(", and ")}, but {owner} has both in zone \"{zone}\""
+    }
+  }
+}
+
+fn describe_pin(agency: Str, pin: Pin) -> Text {
+  if pin.fixed_by.has(agency) { return "fixed at {pin.position} here" }
+  var causes = List<Text>()
+  if not pin.fixed_by.is_empty() {
+    causes.push("fixed at {pin.position} by {pin.fixed_by.join(", ")}")
+  }
+
+  if not pin.kept_by.is_empty() {
+    causes.push("at {pin.position} in the layout left in place for {pin.kept_by.join(", ")}")
+  }
+
+  causes.join(" and ")
 }
 
 fn explain(agency: Str, obstacle: Obstacle) -> Text {
