@@ -7,6 +7,7 @@ import ./layouts { County, Slot }
 import ./placement { Listing, Obstacle }
 import ./planner { Plan }
 import ./template_folder { Contents }
+import ./templates { Template }
 
 // Returns the reason for each agency whose template wasn't used.
 pub fn unfittable(contents: Contents, plan: Plan) -> Map<Text, Text> {
@@ -92,7 +93,7 @@ pub fn write(contents: Contents, county: County, reasons: Map<Text, Text>) -> Te
     + section("Fitted", fitted)
     + section("Layouts with no template, left in place", orphans)
     + section("Ignored, since a template's name ends in .txt", contents.other_files)
-    + section("Shared talkgroups", talkgroup_table(county))
+    + section("Shared talkgroups", talkgroup_table(county, contents.templates, Set.of(fitted)))
 }
 
 fn section(title: Str, lines: [Text]) -> Text {
@@ -102,15 +103,23 @@ fn section(title: Str, lines: [Text]) -> Text {
   "\n{title}:\n" + lines.map(line => "  {printf.replace_control_chars(line)}\n").join("")
 }
 
-data Carried { slot: Slot, agencies: List<Text> = [] }
+data Carried { slot: Slot, agencies: List<Text> = [], fixed_by: List<Text> = [] }
 
 // A misspelled talkgroup shows up here as one that only one agency carries.
-fn talkgroup_table(county: County) -> List<Text> {
+fn talkgroup_table(
+  county: County,
+  all_templates: Map<Text, Template>,
+  fitted: Set<Text>,
+) -> List<Text> {
   var by_key = Map<Text, Carried>()
   for agency in county.layouts.keys().sorted() {
     for slot in county.layouts[agency].slots {
       if not slot.channel.is_shared { continue }
-      by_key.get_or_insert(slot.channel.key, Carried { slot }).agencies.push(agency)
+      edit carried = by_key.get_or_insert(slot.channel.key, Carried { slot })
+      carried.agencies.push(agency)
+      if fitted.has(agency) and all_templates[agency].fixed.has(slot.channel.key) {
+        carried.fixed_by.push(agency)
+      }
     }
   }
 
@@ -120,7 +129,8 @@ fn talkgroup_table(county: County) -> List<Text> {
 
   rows: List<List<Text>> = in_order.map(each => {
     channel = each.slot.channel
-    [channel.zone, "{each.slot.position}", channel.name, each.agencies.join(", ")]
+    note = if each.fixed_by.is_empty() { "" } else { " (fixed by {each.fixed_by.join(", ")})" }
+    [channel.zone, "{each.slot.position}", channel.name, each.agencies.join(", ") + note]
   })
 
   unicode.format_table(rows, [:left, :right]).lines().map(line => copy line)

@@ -107,3 +107,17 @@ test "with no direct clash, the reason is the usual one" {
   expect reason_for("sheriff", [("fire", "Z: *A@9"), ("sheriff", "Y: *A@6")])
     == `"A" is shared in zone "Y" here, but shared in zone "Z" for fire`
 }
+
+test "a talkgroup's row ends with the agencies that fix it, if their templates were used" {
+  agencies = [
+    ("sheriff", "Z: *a@9 *B x@1"),
+    ("ems", "Z: *A"),
+    ("fire", "Z: *A@9"),
+    ("parks", "Z: *A@9 Y: *B@2"),
+  ]
+
+  previous = [("parks", "Z: *A=9"), ("roads", "Z: *B=2")]
+  expect report_for(Contents { templates: templates_of(agencies) }, previous).ends_with(
+    "  Z  2  B  roads, sheriff\n  Z  9  A  ems, fire, parks, sheriff (fixed by fire, sheriff)\n"
+  )
+}
