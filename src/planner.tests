@@ -1,4 +1,5 @@
 import random
+import ./clashes
 import ./samples { county_of, layout_of, talkgroups, template_text, templates_of }
 import ./small_county { Entry, Staff }
 
@@ -105,12 +106,12 @@ test "the rules hold through any run of edits" (seed: u32) {
 }
 
 // Plans ten rebuilds of a small county, each after several edits.
-fn each_rebuild(seed: u32, check: fn(Staff, County, Plan)) {
+fn each_rebuild(seed: u32, with_fixed: Bool, check: fn(Staff, County, Plan)) {
   var rng = random.new(seed), staff = Staff {}, county = small_county.at_first()
   for _ in 0..10 {
     staff.make_edits(edit rng)
-    made =
-      plan(Map.of_pairs(staff.drafts.map((agency, draft) => (agency, draft.template()))), county)
+    if with_fixed { staff.fix_positions(edit rng) }
+    made = plan(staff.all_templates(), county)
     check(staff, county, made)
     county = made.county
   }
@@ -121,7 +122,7 @@ fn all_entries(county: County) -> List<Entry> {
 }
 
 test "no other way to fit the templates leaves more talkgroups where they were" (seed: u32) {
-  each_rebuild(seed, (staff, previous, made) => {
+  each_rebuild(seed, with_fixed: each(false, true), (staff, previous, made) => {
     now = all_entries(made.county)
 
     // One that the staff took out or gave another zone isn't the program's to keep in place.
@@ -140,13 +141,54 @@ test "no other way to fit the templates leaves more talkgroups where they were" 
 }
 
 test "after several edits, a template is only refused if there's no way to fit it" (seed: u32) {
-  each_rebuild(seed, (staff, previous, made) => {
+  each_rebuild(seed, with_fixed: each(false, true), (staff, previous, made) => {
     fitted = staff.drafts.keys().filter(agency => not made.refusals.has(agency))
     for agency, _ in made.refusals { expect staff.ways(fitted + [agency], previous).is_empty() }
 
     // If the others fit together, no mistake keeps them out.
     correct = staff.drafts.keys().filter(agency => not staff.drafts[agency].is_mistaken)
     if fitted != correct { expect staff.ways(correct, previous).is_empty() }
+  })
+}
+
+test "once a template has fitted, no other agency's edit moves what it fixes" (seed: u32) {
+  var earlier = Map<Text, Template>()
+  each_rebuild(seed, with_fixed: true, (staff, previous, made) => {
+    current = staff.all_templates()
+    for agency, template in current {
+      if made.refusals.has(agency) { continue }
+      for slot in made.county.layouts[agency].slots {
+        if template.fixed.get(slot.channel.key) is some(position) {
+          expect slot.position == position
+        }
+      }
+    }
+
+    // Each agency in turn doesn't take part in this round of edits.
+    for agency, template in earlier {
+      var edited = copy current
+      edited[agency] = template
+      without = plan(edited, previous)
+      expect not without.refusals.has(agency)
+      for slot in previous.layouts[agency].slots {
+        if template.fixed.has(slot.channel.key) {
+          expect without.county.layouts[agency].slots.has(slot)
+        }
+      }
+    }
+
+    earlier = current
+    earlier.retain((agency, _) => not made.refusals.has(agency))
+  })
+}
+
+test "a clash is reported just if the refused template has a direct one" (seed: u32) {
+  each_rebuild(seed, with_fixed: true, (staff, previous, made) => {
+    fitted = staff.drafts.keys().filter(agency => not made.refusals.has(agency))
+    for agency, _ in made.refusals {
+      expect (clashes.find(agency, staff.all_templates(), made) is not none)
+        == staff.has_direct_clash(fitted + [agency], previous)
+    }
   })
 }
 
