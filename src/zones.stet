@@ -199,7 +199,15 @@ pub fn Zone.fix(edit self, members: [read Channel], fixed: Positions) {
     @allows(positions) == ((old self).allows(positions) and respect(positions, members, fixed))
   }
 
-  for pinned in members {
+  for at, pinned in members {
+    invariant @is_the_same_but_for_rules(old self)
+    invariant every positions: Positions {
+      @allows(positions)
+        == ((old self).allows(positions) and every done in members[..at] {
+          if fixed.get(done.key) is some(position) { make_way(positions, members, done, position) }
+        })
+    }
+
     if fixed.get(pinned.key) is some(position) { @reserve(position, pinned, members) }
   }
 }
