@@ -209,6 +209,7 @@ fn Search.place_the_rest(edit self, edit patience: Size) -> Bool {
     patience -= 1
   }
 
+  // Any way to finish would put this talkgroup at one of the positions that were tried.
   proof all_dead_ends(@talkgroups, start, index)
   false
 }

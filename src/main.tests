@@ -314,7 +314,7 @@ test "a template of a million bytes is read, and a larger one is unfittable" wit
   })
 }
 
-// Fire fixes Dispatch and Mayday at the knob's stops. The arguments start the talkgroups' lines.
+// Fire fixes Dispatch and Mayday at the knob's stops. `calling` starts 8CALL90's line.
 fn save_fire(calling: Str) {
   write_file(
     "in/fire.txt",

@@ -200,7 +200,6 @@ pub fn Zone.fix(edit self, members: [read Channel], fixed: Positions) {
   }
 
   for at, pinned in members {
-    invariant @is_the_same_but_for_rules(old self)
     invariant every positions: Positions {
       @allows(positions)
         == ((old self).allows(positions) and every done in members[..at] {
