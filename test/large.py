@@ -3,30 +3,48 @@
 import csv
 import os
 import random
+import shutil
 import subprocess
 import time
 from pathlib import Path
 
 AGENCIES, ZONES = 100, 60
 rng = random.Random(1)
-templates = {}
+templates, fixed = {}, {}
 
 
-def write_template(agency, pool):
-    """Fills every zone. Ten of them have some shared talkgroups, from a pool of this size."""
-    rows = []
+def write_template(agency, pool, fix=None):
+    """Fills every zone. Ten of them have some shared talkgroups, from a pool of this size.
+
+    `fix` is given a zone's channels, and returns positions for some of them, by name.
+    """
+    rows, fixed[agency] = [], {}
     for zone in range(ZONES):
         shared = rng.sample(range(pool), rng.randint(1, 12)) if zone < 10 else []
         members = [(f"Zone {zone}", f"IOP {zone}-{n}", "yes") for n in shared]
         members += [(f"Zone {zone}", f"Own {zone}-{n}", "no") for n in range(16 - len(shared))]
         rng.shuffle(members)
         rows += members
+        if fix:
+            fixed[agency].update(fix(members))
     templates[agency] = rows
     with open(f"in/{agency}.txt", "w") as file:
         for at, (zone, name, shared) in enumerate(rows):
             if at % 16 == 0:
                 print("zone", zone, file=file)
+            if name in fixed[agency]:
+                print("at", fixed[agency][name], end=" ", file=file)
             print("shared" if shared == "yes" else "channel", name, file=file)
+
+
+def mayday_and_calling(members):
+    """Fixes an own channel at 16, and a zone's first talkgroup at 9."""
+    mayday = next(name for _, name, shared in members if shared == "no")
+    return {mayday: 16} | {name: 9 for _, name, _ in members if name.startswith("IOP") and name.endswith("-0")}
+
+
+def every_own_channel(members):
+    return {name: at + 1 for at, (_, name, shared) in enumerate(members) if shared == "no"}
 
 
 def layouts():
@@ -51,6 +69,7 @@ def rebuild(title):
             assert after.get(agency) == before.get(agency)
         else:
             assert sorted((zone, name, shared) for zone, _, name, shared in rows) == sorted(listed)
+            assert fixed[agency].items() <= {(name, int(position)) for _, position, name, _ in rows}
         assert len({(zone, position) for zone, position, _, _ in rows}) == len(rows)
         for zone, position, name, shared in rows:
             assert 1 <= int(position) <= 16
@@ -72,3 +91,12 @@ assert rebuild("ten crowded edits") <= set(names[:10])
 for name in names:
     write_template(name, pool=60)
 rebuild("every template crowded")
+
+shutil.rmtree("out")
+for name in names:
+    write_template(name, pool=15, fix=mayday_and_calling)
+assert not rebuild("every template with fixed positions")
+
+for name in names:
+    write_template(name, pool=15, fix=every_own_channel)
+rebuild("every own channel fixed at random")
