@@ -9,17 +9,19 @@ None.
    layout that was left in place.
 2. No zone has more than sixteen channels, and each has a position of its own from 1 to 16.
 3. Every channel in my template is in my layout exactly once. Otherwise the report says that my
-   template is unfittable, and my previous layout is left as it was.
+   template is unfittable or wasn't rebuilt this time, and my previous layout is left as it was.
 4. Another agency's mistake never makes my unchanged template unfittable.
 5. A shared talkgroup stays where people have learned to find it, unless it has to move to make a
    template fit.
 6. A crash, a power cut or a full disk never leaves a mix of old and new layouts.
 7. A template that I save is picked up without a restart.
 8. A channel that my template fixes is at that position in my layout. Otherwise the report says that
-   my template is unfittable, and my previous layout is left as it was.
+   my template is unfittable or wasn't rebuilt this time, and my previous layout is left as it was.
 9. Once my template has fitted, no other agency's edit moves a channel that it fixes.
 10. A county with no `at` lines gets the layouts and report that it did before there were any, as
     quickly.
+11. When only another agency is rebuilt, my layout's file keeps its bytes and its modification time,
+    and if I have no layout I get none.
 
 ## Other rules
 Names
@@ -69,6 +71,16 @@ Conflicts
   waiting for each other.
 - Edits that only fit together are let in together, and aren't held up by a conflict that they're no
   part of. Where they do conflict with other edits, not every combination is tried.
+
+One agency, with `--only`
+- The other templates aren't read, and every other layout counts as one that was left in place. So a
+  reason names those layouts, and not what their templates fix.
+- AGENCY has to match in case too, and an editor's file is no template. A link or a folder named
+  AGENCY.txt is unfittable, as usual, and a layout with no template can't be rebuilt.
+- A template that's removed while the rebuild waits for another to end is no such template either.
+- The report still lists layouts that have no template, and files that were ignored. The log's count
+  of layouts is still the county's.
+- Another agency's layout that can't be read, or that disagrees, still fails the rebuild.
 
 Files
 - When a template is removed, its layout stays and still holds its shared talkgroups in place, since
