@@ -85,12 +85,15 @@ pub fn write(contents: Contents, county: County, reasons: Map<Text, Text>) -> Te
 
   fitted = contents.templates.keys().filter(agency => not reasons.has(agency))
   orphans = county.layouts.keys().filter(agency => {
-    not contents.templates.has(agency) and not contents.problems.has(agency)
+    not contents.templates.has(agency)
+      and not contents.problems.has(agency)
+      and not contents.unread.has(agency)
   })
 
   "Templates: {fitted.size} fitted, {reasons.size} unfittable\n"
     + section("Unfittable", refused.sorted())
     + section("Fitted", fitted)
+    + section("Not rebuilt this time", contents.unread.keys().sorted())
     + section("Layouts with no template, left in place", orphans)
     + section("Ignored, since a template's name ends in .txt", contents.other_files)
     + section("Shared talkgroups", talkgroup_table(county, contents.templates, Set.of(fitted)))

@@ -39,6 +39,37 @@ test "the report accounts for every template, layout and file" {
     """
 }
 
+test "templates that weren't read are listed by name, apart from layouts that have none" {
+  contents = Contents {
+    templates: templates_of([("fire", "Z: *A@12")]),
+    unread: Set.of(["ems-north", "ems", "sheriff"]),
+    other_files: ["notes"],
+  }
+
+  expect report_for(contents, [("roads", "Z: r=1"), ("sheriff", "Z: *A=12 *B=1")]) == """
+    Templates: 1 fitted, 0 unfittable
+
+    Fitted:
+      fire
+
+    Not rebuilt this time:
+      ems
+      ems-north
+      sheriff
+
+    Layouts with no template, left in place:
+      roads
+
+    Ignored, since a template's name ends in .txt:
+      notes
+
+    Shared talkgroups:
+      Z   1  B  sheriff
+      Z  12  A  fire, sheriff (fixed by fire)
+
+    """
+}
+
 test "a template that leaves no common positions is told which zone" {
   contents = Contents { templates: templates_of([("ems", "Z: *A *B")]) }
   expect report_for(contents, [("fire", "Z: *A=1"), ("roads", "Z: *B=1")])

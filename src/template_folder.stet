@@ -30,6 +30,7 @@ pub fn Problem.may_pass(self) -> Bool {
 pub data Contents {
   templates: Map<Text, Template> = Map(),
   problems: Map<Text, Problem> = Map(),
+  unread: Set<Text> = Set(),  // the other agencies, if only one's template was asked for
   other_files: List<Text> = [],
 }
 
@@ -42,8 +43,9 @@ pub fn agency_of(name: Str) -> Str? {
   if is_temporary(name) { none } else { name.strip_suffix(".txt") }
 }
 
-// Fails only if the folder itself can't be read.
-pub fn read_all(path: Path) -> Contents {
+// Reads every template, or else just the one that `only` names. Fails only if the folder itself
+// can't be read.
+pub fn read_all(path: Path, only: Text? = none) -> Contents {
   // However large a file is, no more than a million bytes of it are taken in.
   claim before io.Folder.read(_, _, limit) { limit <= 1_000_000 }
   claim never uses files except [
@@ -60,6 +62,11 @@ pub fn read_all(path: Path) -> Contents {
     if is_temporary(name) { continue }
     agency = agency_of(name) else {
       contents.other_files.push(name)
+      continue
+    }
+
+    if only is some(chosen) and agency != chosen {
+      contents.unread.add(agency)
       continue
     }
 

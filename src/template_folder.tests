@@ -61,6 +61,18 @@ test "a file that's too large is refused for that, whatever else is wrong, and i
   expect contents.problems["dump"] == :too_large and not contents.problems["dump"].may_pass()
 }
 
+test "if one agency's template is asked for, the others are only named" {
+  for name in ["Fire.txt", "fire.txt.txt", "~ems.txt", "notes"] {
+    Fs.write_file("in/{name}", valid)
+  }
+
+  Fs.write_file("in/empty.txt", "")
+  contents = read_all("in", "fire")
+  expect contents.templates.keys() == ["fire"] and contents.problems.is_empty()
+  expect contents.unread == Set.of(["Fire", "empty", "fire.txt"])
+  expect contents.other_files == ["notes"]
+}
+
 test "a missing folder isn't taken for an empty one" {
   expect read_all("elsewhere") fails io.Error { reason: :missing, .. }
 }
