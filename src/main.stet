@@ -1,4 +1,4 @@
-// zone-keeper [--once] TEMPLATES OUTPUT
+// zone-keeper [--once [--only AGENCY]] TEMPLATES OUTPUT
 import cli
 import error
 import io
@@ -12,9 +12,12 @@ data Options {
   templates: cli.File,  // the folder of templates, each named AGENCY.txt
   output: cli.File,     // the folder for layouts/ and report.txt
   once: Bool,           // rebuild once and exit, instead of watching
-}
+  only: Text?,          // with --once, rebuild from AGENCY.txt alone, and change no other layout
+} where once or only is none, "--only needs --once"
 
-Options is cli.Cli { templates as "TEMPLATES", output as "OUTPUT" }
+Options is cli.Cli {
+  templates as "TEMPLATES", output as "OUTPUT", only as "--only AGENCY"
+}
 
 fn check_folders(folders: Folders) {
   _ = io.Folder.open_to_read(folders.templates)
@@ -29,12 +32,12 @@ fn check_folders(folders: Folders) {
 }
 
 fn main() -> u8 {
-  options = cli.read<Options>("zone-keeper") catch e { return cli.report(e) }
+  options = cli.read<Options>("zone-keeper", reject_repeats: true) catch e { return cli.report(e) }
   folders = Folders { templates: options.templates.path(), output: options.output.path() }
   check_folders(folders) catch e { return io.report(2, "zone-keeper: {e}") }
 
   with Log = logging.JsonLogger.new() {
-    if options.once { return rebuild.run(folders).exit_code }
+    if options.once { return rebuild.run(folders, options.only).exit_code }
 
     // A signal simply ends the program, which is safe at any point of a rebuild.
     watcher.run(folders)

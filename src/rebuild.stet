@@ -17,10 +17,13 @@ pub table Outcome  | exit_code: u8 | is_worth_retrying: Bool {
   failed           | 3             | true
 }
 
-// Logs and reports a failure as well as returning it.
-pub fn run(folders: Folders) -> Outcome {
+// Logs and reports a failure as well as returning it. If `only` names an agency, every other's
+// layout is left in place.
+pub fn run(folders: Folders, only: Text? = none) -> Outcome {
   output = OutputFolder.open(folders.output) catch e { return tell_failure(folders.output, "{e}") }
-  update_in_isolation(folders.templates, output) catch e { tell_failure(folders.output, "{e}") }
+  update_in_isolation(folders.templates, only, output) catch e {
+    tell_failure(folders.output, "{e}")
+  }
 }
 
 fn tell_failure(output: Path, reason: LogLine) -> Outcome {
@@ -46,18 +49,18 @@ InternalError is Shown {
 }
 
 // A panic fails just this rebuild, so that the watcher is still there for the edit that avoids it.
-fn update_in_isolation(templates: Path, output: OutputFolder) -> Outcome {
-  tasks.isolated(() => update(templates, output)) catch tasks.StopReport(_) {
+fn update_in_isolation(templates: Path, only: Text?, output: OutputFolder) -> Outcome {
+  tasks.isolated(() => update(templates, only, output)) catch tasks.StopReport(_) {
     fail InternalError { details: runtime.last_stop() }
   }
 }
 
 // The templates are read under the output's lock, so an older reading can't replace a newer one.
-fn update(templates: Path, output: OutputFolder) -> Outcome {
+fn update(templates: Path, only: Text?, output: OutputFolder) -> Outcome {
   // What's published is the plan for the templates and layouts that were just read.
   claim before OutputFolder.publish(_, was, next, _) {
     last OutputFolder.load(_) returned loaded
-      and last template_folder.read_all(_) returned found
+      and last template_folder.read_all(_, _) returned found
       and last planner.plan(given, before_plan) returned made
       and identical((given, before_plan), (found.templates, loaded))
       and identical((was, next), (loaded, made.county))
@@ -67,7 +70,7 @@ fn update(templates: Path, output: OutputFolder) -> Outcome {
 
   // Rule 3: the report that's saved is written from all the templates that weren't used.
   claim if succeeds {
-    last template_folder.read_all(_) returned found
+    last template_folder.read_all(_, _) returned found
       and last planner.plan(_, _) returned made
       and last report.write(_, _, listed) returned text
       and OutputFolder.save_report(_, text) returned _
@@ -77,7 +80,7 @@ fn update(templates: Path, output: OutputFolder) -> Outcome {
   }
 
   previous = output.load()
-  contents = template_folder.read_all(templates)
+  contents = template_folder.read_all(templates, only)
   plan = planner.plan(contents.templates, previous)
   changed = output.publish(previous, plan.county, agency => {
     logging.info("layout written", [("agency", "{agency}")])
