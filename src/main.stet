@@ -31,14 +31,25 @@ fn check_folders(folders: Folders) {
   }
 }
 
+fn rebuild_once(folders: Folders, only: Text?) -> u8 {
+  outcome = with Log = logging.JsonLogger.new() { rebuild.run(folders, only) }
+  if outcome is :no_such_template and only is some(agency) {
+    Log.line(
+      "zone-keeper: there's no template for {agency} (--only takes its exact name, without .txt)"
+    )
+  }
+
+  outcome.exit_code
+}
+
 fn main() -> u8 {
   options = cli.read<Options>("zone-keeper", reject_repeats: true) catch e { return cli.report(e) }
   folders = Folders { templates: options.templates.path(), output: options.output.path() }
   check_folders(folders) catch e { return io.report(2, "zone-keeper: {e}") }
 
-  with Log = logging.JsonLogger.new() {
-    if options.once { return rebuild.run(folders, options.only).exit_code }
+  if options.once { return rebuild_once(folders, options.only) }
 
+  with Log = logging.JsonLogger.new() {
     // A signal simply ends the program, which is safe at any point of a rebuild.
     watcher.run(folders)
     0

@@ -450,6 +450,13 @@ test "each agency's edits wait for a rebuild that covers it" with scenarios {
       and newcomer.stderr.contains("ems")
       and knob("ems") == "1 Medical"
 
+    last_report = read_file("out/report.txt")
+    unknown = run_only("parks")
+    expect unknown.exit_code == 2 and unknown.stderr.contains("parks")
+    watching = run_command("--only fire in out")
+    expect watching.exit_code == 2 and watching.stderr.contains("--once")
+    expect read_file("out/report.txt") == last_report
+
     write_file("in/sheriff.txt", "{sheriff}  channel K9\n")
     everyone = run_command(once)
     expect everyone.exit_code == 0 and everyone.stderr.contains("K9")
@@ -507,5 +514,45 @@ test "--only is refused if it's repeated or has no --once" with scenarios {
 test "rebuilds of one agency each, at once, act as if one ran after the other" with scenarios {
   with_county(() => {
     check_concurrent("--once --only fire in out", each("--once --only sheriff in out", once))
+  })
+}
+
+test "--only takes nothing but a template's exact name" with scenarios {
+  with_county(() => {
+    save_template("~ems", "Z: a")
+    write_file("in/notes", template_text("Z: a"))
+    write_file("in/old/jail.txt", template_text("Z: a"))
+    save_layout("parks", ["Z,1,a,no"])
+    agency = each("Fire", "fir", "fire.txt", "../in/fire", "~ems", "notes", "old/jail", "parks")
+    result = run_only(agency)
+    expect result.exit_code == 2 and result.stderr.contains(agency)
+    expect result.stderr.starts_with("zone-keeper: there's no template for ")
+    expect read_file("out/report.txt") is none and rows("fire") is none
+  })
+}
+
+test "whenever its template is removed, one agency's rebuild doesn't pass without it"
+    with scenarios {
+  with_county(() => {
+    var codes = List<Int>()
+    for operation in 1..1000 {
+      save_template("fire", "Interop: Now{operation}")
+      write_file("out/report.txt", "from before")
+      (result, removal) = sim.pause_at_file_operation(
+        operation,
+        1m,
+        () => run_only("fire"),
+        _ => remove_file("in/fire.txt"),
+      )
+
+      expect (result.exit_code == 0) == (rows("fire") == "Interop,1,Now{operation},no")
+      expect (result.exit_code == 2) == report_has("from before")
+      codes.push(result.exit_code)
+      if removal is none { break }
+    }
+
+    // It goes before the folder is listed, then before it's been read, and then afterward.
+    codes.dedup()
+    expect codes == [2, 1, 0]
   })
 }

@@ -6,7 +6,7 @@ import ./moves { Move }
 import ./output_folder { OutputFolder }
 import ./planner
 import ./report
-import ./template_folder
+import ./template_folder { NoSuchTemplate }
 
 pub data Folders { templates: Path, output: Path }
 
@@ -14,15 +14,22 @@ pub table Outcome  | exit_code: u8 | is_worth_retrying: Bool {
   all_fitted       | 0             | false
   some_unfittable  | 1             | false
   some_unavailable | 1             | true
+  no_such_template | 2             | false
   failed           | 3             | true
 }
 
 // Logs and reports a failure as well as returning it. If `only` names an agency, every other's
 // layout is left in place.
 pub fn run(folders: Folders, only: Text? = none) -> Outcome {
+  // Opening the output would write to it.
+  if only is some(agency) and template_folder.lacks(folders.templates, agency) {
+    return :no_such_template
+  }
+
   output = OutputFolder.open(folders.output) catch e { return tell_failure(folders.output, "{e}") }
   update_in_isolation(folders.templates, only, output) catch e {
-    tell_failure(folders.output, "{e}")
+    // It may have been removed during the wait for the lock.
+    if e is NoSuchTemplate(_) { :no_such_template } else { tell_failure(folders.output, "{e}") }
   }
 }
 

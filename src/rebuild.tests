@@ -143,3 +143,16 @@ test "a county gets the same positions however its agencies type the names" (see
     }
   }
 }
+
+fn rebuild_only(agency: Text) -> Outcome { run(Folders { templates: "in", output: "out" }, agency) }
+
+test "with no such template, not even the output folder is made" {
+  save_both("Z: *X")
+  expect rebuild_only("parks") == :no_such_template
+  expect not io.exists("out") and Log.lines.is_empty()
+}
+
+test "a template that's there but can't be read is unfittable" {
+  io.make_folders("in/parks.txt")
+  expect rebuild_only("parks") == :some_unfittable
+}

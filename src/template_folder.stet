@@ -43,8 +43,16 @@ pub fn agency_of(name: Str) -> Str? {
   if is_temporary(name) { none } else { name.strip_suffix(".txt") }
 }
 
-// Reads every template, or else just the one that `only` names. Fails only if the folder itself
-// can't be read.
+// Returns false if the folder can't be read, which is for a rebuild to report.
+pub fn lacks(path: Path, agency: Str) -> Bool {
+  names = io.list_names(path) catch _ { return false }
+  not names.any(name => agency_of(name) == agency)
+}
+
+pub data NoSuchTemplate {}
+
+// Reads every template, or else just the one that `only` names. Fails only if that one isn't there,
+// or the folder itself can't be read.
 pub fn read_all(path: Path, only: Text? = none) -> Contents {
   // However large a file is, no more than a million bytes of it are taken in.
   claim before io.Folder.read(_, _, limit) { limit <= 1_000_000 }
@@ -79,6 +87,10 @@ pub fn read_all(path: Path, only: Text? = none) -> Contents {
 
       continue
     }
+  }
+
+  if only is not none and contents.templates.is_empty() and contents.problems.is_empty() {
+    fail NoSuchTemplate {}
   }
 
   contents
