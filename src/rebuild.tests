@@ -156,3 +156,53 @@ test "a template that's there but can't be read is unfittable" {
   io.make_folders("in/parks.txt")
   expect rebuild_only("parks") == :some_unfittable
 }
+
+fn file_and_time(agency: Str) -> (List<u8>?, system.FileTime?) {
+  path = "out/layouts/{agency}.csv"
+  (copy Fs.files.get(path), io.stat("out/layouts/{agency}.csv")?.modified)
+}
+
+test "whenever the power fails, rebuilding one agency keeps another's bytes and time" {
+  Fs.supports_swaps = each(true, false)
+  save_both("Z: *X")
+  expect rebuild() == :all_fitted
+
+  // A spreadsheet has saved it, so writing the same layout again would change its bytes.
+  io.save("out/layouts/sheriff.csv", "zone,position,channel,shared\r\nZ,1,\"X\",yes\r\n")
+  before = file_and_time("sheriff")
+  Fs.time += 5_000_000_000
+  save_both("Z: *X a")
+  cut = each(0..=50)
+  Disk.power_loss_after = cut
+  outcome = rebuild_only("fire")
+  expect outcome == :all_fitted or cut < 50  // The cuts reach past the last change.
+  Disk.restart(each(0..6))
+  expect rebuild_only("fire") == :all_fitted
+  expect io.read_text("out/layouts/fire.csv").contains("Z,2,a,no")
+  expect file_and_time("sheriff") == before
+}
+
+// Some of these conflict with each other, and the last can't be read.
+const mixed_templates: [Str] = [
+  "Z: *X *Y", "Z: *Y a *X", "Z: *X@2", "Z: a@1 *X", "Z: *Y@1 *W", "Y: *X", "Z: X", "Z: a", "",
+]
+
+test "one agency's rebuild is the same as if the other templates had been removed" (seed: u32) {
+  var rng = random.new(seed)
+  agencies = ["ems", "fire", "sheriff"]
+  for round in 0..4 {
+    for agency in agencies {
+      short = mixed_templates[rng.below(mixed_templates.size)]
+      Fs.write_file("in/{agency}.txt", template_text(short))
+    }
+
+    chosen = agencies[rng.below(agencies.size)]
+    Fs.write_file("alone{round}/{chosen}.txt", io.read("in/{chosen}.txt"))
+    others = agencies.filter(agency => agency != chosen)
+    before = others.map(file_and_time)
+    Fs.time += 5_000_000_000
+    expect rebuild_only(chosen) == run(Folders { templates: "alone{round}", output: "expected" })
+    expect OutputFolder.open("out").load() == OutputFolder.open("expected").load()
+    expect others.map(file_and_time) == before
+  }
+}

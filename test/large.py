@@ -78,11 +78,33 @@ def rebuild(title):
     return refused
 
 
+def rebuild_only(chosen):
+    """Returns whether its template fitted."""
+    def others():
+        paths = [path for path in Path("out/layouts").iterdir() if path.stem != chosen]
+        return {path: (path.read_bytes(), path.stat().st_mtime_ns) for path in paths}
+
+    before, own_before = others(), layouts()[chosen]
+    start = time.monotonic()
+    run = subprocess.run([os.environ["PROGRAM"], "--once", "--only", chosen, "in", "out"], capture_output=True)
+    print(f"only {chosen}: {time.monotonic() - start:.1f} s")
+    fitted = f"Fitted:\n  {chosen}\n" in Path("out/report.txt").read_text()
+    assert run.returncode == (0 if fitted else 1), run.stderr[-1000:]
+    assert others() == before
+    assert (layouts()[chosen] != own_before) == fitted
+    return fitted
+
+
 os.mkdir("in")
 names = [f"agency{number:03}" for number in range(AGENCIES)]
 for name in names:
     write_template(name, pool=16)
 assert not rebuild("first build")
+
+for name in names[-2:]:
+    write_template(name, pool=16)
+assert rebuild_only(names[-1])
+assert not rebuild("the edit that waited")
 
 for name in names[:10]:
     write_template(name, pool=40)
@@ -90,6 +112,7 @@ assert rebuild("ten crowded edits") <= set(names[:10])
 
 for name in names:
     write_template(name, pool=60)
+assert not rebuild_only(names[0])
 rebuild("every template crowded")
 
 shutil.rmtree("out")

@@ -9,6 +9,19 @@ printf 'zone Interop\nshared IOP 1\nchannel Car to Car\n' > in/sheriff.txt
 grep -qx 'Interop,2,IOP 1,yes' out/layouts/fire.csv
 grep -qx 'Interop,2,IOP 1,yes' out/layouts/sheriff.csv
 
+# Rebuilding one agency leaves another's file as it was, to the nanosecond.
+echo 'channel Rehab' | tee -a in/fire.txt >> in/sheriff.txt
+touch -d '2020-02-03 04:05:06.123456789' out/layouts/sheriff.csv
+before=$(stat -c %y out/layouts/sheriff.csv; cat out/layouts/sheriff.csv)
+"$PROGRAM" --once --only fire in out 2> log
+grep -qx 'Interop,3,Rehab,no' out/layouts/fire.csv
+test "$(stat -c %y out/layouts/sheriff.csv; cat out/layouts/sheriff.csv)" = "$before"
+
+status=0
+"$PROGRAM" --once --only parks in elsewhere 2> log || status=$?
+test $status = 2
+test ! -e elsewhere
+
 # A stray large file is refused for its size.
 truncate -s 300000000 in/dump.txt
 status=0
