@@ -84,6 +84,11 @@ pub fn OutputFolder.publish(self, previous: County, next: County, announce: fn(S
 
   claim before io.swap(_, _) { io.sync returned _ }
 
+  // Rule 11: a layout that's the same as before is never written afresh.
+  claim before OutputFolder.stage(_, agency, _) {
+    next.layouts.get(agency) != previous.layouts.get(agency)
+  }
+
   // They're only left as they are if no agency's text has changed.
   claim if succeeds {
     io.swap returned true
@@ -125,6 +130,8 @@ fn changed_texts(previous: County, next: County) -> Map<Text, Text> {
         and layout_csv.encode(was) == layout_csv.encode(layout)
     }
   }
+
+  claim every agency, _ in result { next.layouts.get(agency) != previous.layouts.get(agency) }
 
   var changed = Map<Text, Text>()
   for agency, layout in next.layouts {

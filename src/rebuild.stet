@@ -75,6 +75,15 @@ fn update(templates: Path, only: Text?, output: OutputFolder) -> Outcome {
 
   claim if succeeds { OutputFolder.publish returned _ }
 
+  // Rule 11: every other agency keeps the layout that it had, or still has none.
+  claim before OutputFolder.publish(_, was, next, _) {
+    every agency: Text {
+      if only is some(chosen) and agency != chosen {
+        next.layouts.get(agency) == was.layouts.get(agency)
+      }
+    }
+  }
+
   // Rule 3: the report that's saved is written from all the templates that weren't used.
   claim if succeeds {
     last template_folder.read_all(_, _) returned found

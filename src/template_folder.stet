@@ -64,6 +64,13 @@ pub fn read_all(path: Path, only: Text? = none) -> Contents {
     io.Folder.read,
   ]
 
+  // The chosen template is accounted for, and no other's edits or mistakes are taken in.
+  claim if succeeds and only is some(chosen) {
+    every agency: Text {
+      (result.templates.has(agency) or result.problems.has(agency)) == (agency == chosen)
+    }
+  }
+
   folder = io.Folder.open_to_read(path)
   var contents = Contents {}
   for name in folder.list_names() {
