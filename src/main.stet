@@ -32,10 +32,10 @@ fn check_folders(folders: Folders) {
 }
 
 fn rebuild_once(folders: Folders, only: Text?) -> u8 {
-  outcome = with Log = logging.JsonLogger.new() { rebuild.run(folders, only) }
+  outcome = rebuild.run(folders, only)
   if outcome is :no_such_template and only is some(agency) {
-    Log.line(
-      "zone-keeper: there's no template for {agency} (--only takes its exact name, without .txt)"
+    io.print_error(
+      "zone-keeper: there's no template for \"{agency}\" (--only takes its exact name, without .txt)"
     )
   }
 
@@ -47,9 +47,9 @@ fn main() -> u8 {
   folders = Folders { templates: options.templates.path(), output: options.output.path() }
   check_folders(folders) catch e { return io.report(2, "zone-keeper: {e}") }
 
-  if options.once { return rebuild_once(folders, options.only) }
-
   with Log = logging.JsonLogger.new() {
+    if options.once { return rebuild_once(folders, options.only) }
+
     // A signal simply ends the program, which is safe at any point of a rebuild.
     watcher.run(folders)
     0

@@ -21,6 +21,7 @@ status=0
 "$PROGRAM" --once --only parks in elsewhere 2> log || status=$?
 test $status = 2
 test ! -e elsewhere
+grep -q "^zone-keeper: there's no template for \"parks\"" log
 
 # A stray large file is refused for its size.
 truncate -s 300000000 in/dump.txt
