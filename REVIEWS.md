@@ -66,3 +66,58 @@ that zone, it takes about 1 s, and test/large.py's slowest case took 8 s on the 
   invisible marks are ignored.
 - **Should a name have a longest length?** One shared name of 999,000 letters, beside 320 ordinary
   ones, made a report of 320 MB.
+
+## 2027-01-07, second review, of 2f7c4a0
+The code is as it was for the review above, so its bugs stand. Tried on the built program:
+- The report's text, over about 115,000 rebuilds of small random counties, a fifth with `--only`.
+  The table of talkgroups was right, as were the agencies, zones and positions that reasons named,
+  and every direct clash was given. Half were run again with no edit, and no layout changed.
+- Four kinds of error, and a kill, injected by strace at each file operation of a rebuild, on a disk
+  that can swap folders and one made to refuse. That's about 5,000 runs. The layouts were never
+  mixed, and the next rebuild always gave the right ones.
+- A log that's slow to be read, full, closed or in the watched folder. Links and a pipe in the
+  output folder, and that folder replaced or removed under the watcher.
+- 400 saves under one watcher, with no growth in memory or open files, and 8,500 `--once` runs while
+  another program kept opening a template for writing.
+- Crowded zones in counties of 10 to 100 agencies, which took 13 s at most. With 1,000 agencies and
+  one talkgroup added to all of them, I stopped it after 170 s.
+
+### Bugs, worst first
+**4. With two mistaken templates, one agency's typo can beat all the agencies that agree.**
+
+    mkdir in
+    printf 'zone Interop\nshared IOP 1\nshared IOP 2\nshared IOP 3\nshared IOP 4\n' |
+      tee in/ems.txt in/fire.txt > in/sheriff.txt
+    sed s/Interop/Inter-op/ in/fire.txt > in/works.txt
+    printf 'zone Intreop\nshared IOP 1\n' > in/parks.txt
+    zone-keeper --once in out
+
+NOTES.md says that those that "conflict with the fewest others" win. Ems, fire and sheriff each
+conflict with two others, and parks and works with four, so those three should fit. The program
+fitted only parks, with IOP 1 in "Intreop", and reported the other four as unfittable. Mending
+works.txt still left all four unfittable. If works.txt lists only IOP 1 from the start, the same
+agencies conflict, and the answer is right. It also goes wrong when all five already have layouts
+and add this zone, and when the two mistakes are in `at` positions.
+
+**5. If its log is in the watched folder, as nohup can put it, the watcher rebuilds for ever.** With
+any template in in/, from a terminal:
+
+    cd in; nohup zone-keeper . ../out &
+
+It should rebuild once and wait, since SPEC.md asks for a rebuild when a template changes, and the
+report itself lists such a file as ignored. With no edit at all, it rebuilt 99 times in 20 s, and
+wrote the report each time. At that rate nohup.out grows by about 46 MB a day. With the log sent
+elsewhere, it rebuilt once. `zone-keeper in out 2>> in/keeper.log` does the same.
+
+### For the owner to decide
+- **Should moves be logged after a rebuild that was stopped?** A SIGTERM just as layouts/ was
+  swapped left a shared talkgroup moved in 90 layouts. Neither that run nor the next logged a move,
+  and the next said `"changed":0`, so the log never says that those radios need reprogramming.
+- **Should an empty layouts/ be trusted after a crash on NFS?** I made the swap fail, as it does
+  there, and killed the program while layouts/ was missing. Left alone, it recovers. But after a
+  `mkdir -p out/layouts`, as a start script might have, it deleted both hidden sets of layouts. IOP 1
+  went from 7 to 1 with no move logged, a layout with no template was lost, and it exited with 0.
+- **Should `--only` say what's in the way when nothing is fixed?** Ems has IOP 1 to IOP 16, so the
+  sheriff's LAW is at 1 too. Add LAW to fire, which has IOP 1, and `--only fire` says just that the
+  zone's talkgroups "can't all have positions common to every agency". It names no talkgroup or
+  layout, and a rebuild without `--only` fits them all.
