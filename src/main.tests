@@ -556,3 +556,56 @@ test "whenever its template is removed, one agency's rebuild doesn't pass withou
     expect codes == [2, 1, 0]
   })
 }
+
+// Lists IOP 1 to IOP `count`. If there's a `first` position, they're fixed in a row from there.
+fn iop_zone(zone: Str, count: Int, first: Int? = none) -> Text {
+  lines = List.filled_by(count, offset => {
+    start = if first is some(position) { "at {position + offset} " } else { "" }
+    "  {start}shared IOP {offset + 1}\n"
+  })
+
+  "zone {zone}\n{lines.join("")}"
+}
+
+const agreeing: [Str] = ["ems", "fire", "sheriff"]
+const four_iops = "Interop,1,IOP 1,yes Interop,2,IOP 2,yes Interop,3,IOP 3,yes Interop,4,IOP 4,yes"
+
+test "three agencies that agree beat two different typos" with scenarios {
+  with_empty_folders(() => {
+    has_layouts = each(false, true)
+    own = if has_layouts { "zone Main\n  channel Dispatch\n" } else { "" }
+    for agency in agreeing { write_file("in/{agency}.txt", own + iop_zone("Interop", 4)) }
+    write_file("in/works.txt", own + iop_zone("Inter-op", 4))
+    write_file("in/parks.txt", own + iop_zone("Intreop", 1))
+    if has_layouts {
+      for agency in agreeing + ["parks", "works"] { save_layout(agency, ["Main,1,Dispatch,no"]) }
+    }
+
+    result = run_command(once)
+    expect result.exit_code == 1 and result.stderr.contains("for ems")
+    expect result.stderr.contains("Interop/4") == has_layouts
+    expect agreeing.all(agency => rows(agency)?.ends_with(four_iops) == true)
+    expect report_has("3 fitted, 2 unfittable")
+      and report_has("Fitted:\n  ems\n  fire\n  sheriff\n")
+
+    write_file("in/works.txt", own + iop_zone("Interop", 4))
+    mended = run_command(once)
+    expect mended.exit_code == 1 and mended.stderr.contains("layout written")
+    expect rows("works") == rows("ems") and report_has("1 unfittable\n\nUnfittable:\n  parks (")
+  })
+}
+
+test "three agencies that agree beat two that fix other positions" with scenarios {
+  with_empty_folders(() => {
+    for agency in agreeing {
+      write_file("in/{agency}.txt", iop_zone("Interop", 4, first: 1))
+    }
+
+    write_file("in/works.txt", iop_zone("Interop", 4, first: 5))
+    write_file("in/parks.txt", iop_zone("Interop", 1, first: 9))
+    result = run_command(once)
+    expect result.exit_code == 1 and result.stderr.contains("ems, fire, sheriff")
+    expect agreeing.all(agency => rows(agency) == four_iops)
+    expect report_has("3 fitted, 2 unfittable")
+  })
+}
