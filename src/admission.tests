@@ -153,3 +153,64 @@ test "an edit that leaves a fixed talkgroup alone isn't pushed out by those that
   expect refused([("ems", "Z: *A@6"), ("fire", "Z: *A@6"), ("sheriff", "Z: *A@1 s")], settled)
     == "ems fire"
 }
+
+// How an agency lists a talkgroup. Each talkgroup has two positions of its own to be fixed at, so
+// templates fit together whenever no two of them disagree.
+type Way = absent | own | elsewhere | unfixed | fixed_low | fixed_high
+
+table are_opposed(first: Way, second: Way) -> Bool {
+  :absent                   | _                         => false
+  _                         | :absent                   => false
+  :unfixed                  | :fixed_low or :fixed_high => false
+  :fixed_low or :fixed_high | :unfixed                  => false
+  _                         | _                         => first != second
+}
+
+data Contender { name: Text, has_layout: Bool, ways: List<Way> }
+
+fn Contender.opposes(self, other: Contender) -> Bool {
+  any number in 0..@ways.size { are_opposed(@ways[number], other.ways[number]) }
+}
+
+fn Contender.short(self) -> Text {
+  var usual = "Z: new", other = "Y:"
+  for number, way in @ways {
+    match way {
+      :absent => {}
+      :own => usual.add(" T{number}")
+      :elsewhere => other.add(" *T{number}")
+      :unfixed => usual.add(" *T{number}")
+      :fixed_low => usual.add(" *T{number}@{number + 1}")
+      :fixed_high => usual.add(" *T{number}@{number + 9}")
+    }
+  }
+
+  "{usual} {other}"
+}
+
+test "a layout wins, then the fewest opposing agencies, and then the first name" (seed: u32) {
+  var rng = random.new(seed)
+  contenders = ["ems", "fire", "jail", "parks", "roads", "works"].map(name => {
+    ways = List.filled_by(4, _ => {
+      if rng.below(2) == 0 { Way.absent } else { Way.all[rng.below(Way.all.size)] }
+    })
+
+    Contender { name, has_layout: rng.below(2) == 0, ways }
+  })
+
+  in_turn = contenders.sorted_by(ours => {
+    (not ours.has_layout, contenders.count(other => ours.opposes(other)), ours.name[..])
+  })
+
+  var winners = List<Contender>(), losers = List<Text>()
+  for next in in_turn {
+    if winners.any(won => won.opposes(next)) { losers.push(next.name) } else { winners.push(next) }
+  }
+
+  edits = contenders.map(one => (one.name, one.short()))
+  layouts = contenders.filter(one => one.has_layout).map(one => one.name)
+  expect refused(
+    edits.map(pair => (pair.0[..], pair.1[..])),
+    layouts.map(name => (name[..], "Z: old=1")),
+  ) == losers.sorted().join(" ")
+}
