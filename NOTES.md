@@ -19,9 +19,10 @@ None.
    my template is unfittable or wasn't rebuilt this time, and my previous layout is left as it was.
 9. Once my template has fitted, no other agency's edit moves a channel that it fixes.
 10. A county with no `at` lines gets the layouts and report that it did before there were any, as
-    quickly.
+    quickly, apart from who wins a conflict (rule 12).
 11. When only another agency is rebuilt, my layout's file keeps its bytes and its modification time,
     and if I have no layout I get none.
+12. In a conflict, an opposing agency counts once, however many talkgroups it's about.
 
 ## Other rules
 Names

@@ -218,12 +218,12 @@ fn fitting_edits(
 }
 
 // A channel as one template lists it.
-data Wish { channel: read Channel, fixed_at: Position? }
+data Wish { agency: Str, channel: read Channel, fixed_at: Position? }
 
-fn wishes_of(template: Template) -> List<Wish> {
+fn wishes_of(agency: Str, template: Template) -> List<Wish> {
   var wishes = List<Wish>()
   for channel in template.channels {
-    wishes.push(Wish { channel, fixed_at: template.fixed.get(channel.key) })
+    wishes.push(Wish { agency, channel, fixed_at: template.fixed.get(channel.key) })
   }
 
   wishes
@@ -242,19 +242,29 @@ fn order_of_turns(all_templates: Map<Text, Template>, previous: County) -> List<
   claim every agency: Text { result.has(agency) == all_templates.has(agency) }
 
   var by_key = Map<Str, List<Wish>>()
-  for _, template in all_templates {
-    for wish in wishes_of(template) { by_key.get_or_insert(wish.channel.key, []).push(wish) }
+  for agency, template in all_templates {
+    for wish in wishes_of(agency, template) {
+      by_key.get_or_insert(wish.channel.key, []).push(wish)
+    }
   }
 
   ranks = all_templates.map((agency, template) => {
-    conflicts = wishes_of(template).sum(wish => {
-      by_key[wish.channel.key].count(other => wish.conflicts_with(other))
-    })
-
-    (not previous.layouts.has(agency), conflicts, agency)
+    (not previous.layouts.has(agency), count_opponents(wishes_of(agency, template), by_key), agency)
   })
 
   ranks.sorted().map(rank => rank.2)
+}
+
+// An agency counts once, however many of the wishes it conflicts with.
+fn count_opponents(wishes: [Wish], by_key: Map<Str, List<Wish>>) -> Size {
+  var opponents = Set<Str>()
+  for wish in wishes {
+    for other in by_key[wish.channel.key] {
+      if wish.conflicts_with(other) { opponents.add(other.agency) }
+    }
+  }
+
+  opponents.size
 }
 
 // Returns the accepted agencies with this one added, and their positions.
