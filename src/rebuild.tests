@@ -1,4 +1,5 @@
 import clock { FakeRandom }
+import file_details
 import io
 import random
 import system { FakeDisk, FakeLog }
@@ -205,4 +206,24 @@ test "one agency's rebuild is the same as if the other templates had been remove
     expect OutputFolder.open("out").load() == OutputFolder.open("expected").load()
     expect others.map(file_and_time) == before
   }
+}
+
+fn owner_and_mode(agency: Str) -> (Int, Int, Int)? {
+  found = try file_details.metadata("out/layouts/{agency}.csv", follow: false)
+  (found.user, found.group, found.mode)
+}
+
+fn give(agency: Str, user: Int, group: Int, mode: Int) {
+  file_details.chown("out/layouts/{agency}.csv", user, group)
+  file_details.chmod("out/layouts/{agency}.csv", mode)
+}
+
+test "staff can still use the sheriff's layout after fire's is rebuilt" {
+  save_both("Z: *X")
+  expect rebuild() == :all_fitted
+  mode = each(0o640, 0o664)
+  for agency in ["fire", "sheriff"] { give(agency, 1234, 1234, mode) }
+  Fs.write_file("in/fire.txt", template_text("Z: *X a"))
+  expect (if each(false, true) { rebuild_only("fire") } else { rebuild() }) == :all_fitted
+  expect owner_and_mode(each("fire", "sheriff")) == (1234, 1234, mode)
 }

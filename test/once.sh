@@ -17,6 +17,16 @@ before=$(stat -c %y out/layouts/sheriff.csv; cat out/layouts/sheriff.csv)
 grep -qx 'Interop,3,Rehab,no' out/layouts/fire.csv
 test "$(stat -c %y out/layouts/sheriff.csv; cat out/layouts/sheriff.csv)" = "$before"
 
+# Every layout keeps its owner, group and permissions, whether it changes or not.
+if [ "$(id -u)" = 0 ]; then chown 1234:1234 out/layouts/*; fi
+for mode in 640 664; do
+  chmod $mode out/layouts/*
+  before=$(stat -c '%n %u:%g %a' out/layouts/*)
+  echo "channel Tac $mode" >> in/fire.txt
+  (umask 022; "$PROGRAM" --once --only fire in out 2> log)
+  test "$(stat -c '%n %u:%g %a' out/layouts/*)" = "$before"
+done
+
 status=0
 "$PROGRAM" --once --only parks in elsewhere 2> log || status=$?
 test $status = 2
