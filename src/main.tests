@@ -1,4 +1,5 @@
 // These tests run the real main on a simulated machine.
+import file_details
 import server/scenarios {
   CommandResult, check_all_or_nothing, check_concurrent, read_file, remove_file, run_command,
   start_command, write_file,
@@ -607,5 +608,34 @@ test "three agencies that agree beat two that fix other positions" with scenario
     expect result.exit_code == 1 and result.stderr.contains("ems, fire, sheriff")
     expect agreeing.all(agency => rows(agency) == four_iops)
     expect report_has("3 fitted, 2 unfittable")
+  })
+}
+
+test "a layout's new owner and mode last, whenever in a rebuild they're set" with scenarios {
+  with_county(() => {
+    _ = run_command(once)
+    path: Path = "out/layouts/{each("fire", "sheriff")}.csv"
+    for operation in 1..1000 {
+      save_template("fire", "Interop: *IOP1 Now{operation}")
+      mode = if operation % 2 == 0 { 0o640 } else { 0o664 }
+      (result, change) = sim.pause_at_file_operation(
+        operation,
+        1m,
+        () => run_command(once),
+        _ => {
+          file_details.chown(path, operation, operation)
+          file_details.chmod(path, mode)
+        },
+      )
+
+      expect result.exit_code == 0
+      if change is none {
+        expect operation > 20  // So the changes did fall within a rebuild.
+        break
+      }
+
+      found = file_details.metadata(path, follow: false) else panic("the layout is gone")
+      expect (found.user, found.group, found.mode) == (operation, operation, mode)
+    }
   })
 }

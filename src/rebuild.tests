@@ -227,3 +227,37 @@ test "staff can still use the sheriff's layout after fire's is rebuilt" {
   expect (if each(false, true) { rebuild_only("fire") } else { rebuild() }) == :all_fitted
   expect owner_and_mode(each("fire", "sheriff")) == (1234, 1234, mode)
 }
+
+// One layout is rewritten, and each of the others is kept for a different reason.
+const every_fate: [Str] = ["edited", "same", "unfittable", "unreadable", "removed"]
+
+test "every layout keeps its mode, and as much of its owner and group as the user may set" (
+  seed: u32,
+) {
+  var rng = random.new(seed)
+  runner = each(0, 2000)
+  Fs.user = runner
+  Fs.group = runner
+  Fs.supports_swaps = rng.below(2) == 0
+  Fs.ignores_modes = true
+  for agency in every_fate { Fs.write_file("in/{agency}.txt", template_text("Z: *X")) }
+  expect rebuild() == :all_fitted
+
+  Fs.user = 0
+  expected = every_fate.map(agency => {
+    user = [0, 1234, 2000][rng.below(3)]
+    group = [0, 1234, 2000][rng.below(3)]
+    mode = rng.below(0o10000)
+    give(agency, user, group, mode)
+    if runner == 0 { some((user, group, mode)) } else { some((runner, runner, mode)) }
+  })
+
+  Fs.user = runner
+  Fs.write_file("in/edited.txt", template_text("Z: *X a"))
+  Fs.write_file("in/unfittable.txt", template_text("Y: *X"))
+  Fs.write_file("in/unreadable.txt", "oops")
+  io.remove("in/removed.txt")
+  _ = if rng.below(2) == 0 { rebuild_only("edited") } else { rebuild() }
+  expect io.read_text("out/layouts/edited.csv").contains("Z,2,a,no")
+  expect every_fate.map(owner_and_mode) == expected
+}
