@@ -23,6 +23,8 @@ None.
 11. When only another agency is rebuilt, my layout's file keeps its bytes and its modification time,
     and if I have no layout I get none.
 12. In a conflict, an opposing agency counts once, however many talkgroups it's about.
+13. Run as root, a rebuild never changes my layout's owner, group or permissions. Run as another
+    user, it keeps as much of them as that user may set.
 
 ## Other rules
 Names
@@ -107,4 +109,6 @@ Files
   after a crash until the next rebuild.
 - Unchanged layouts keep their modification times, and files among them that aren't CSV are kept. A
   crash can hide those until the next rebuild, and one whose name is taken by then gets .old added.
+- Under a user other than root, a rebuild that changes any layout makes them all that user's. Each
+  keeps its mode, even if it gets that user's group because the user isn't in its own.
 - Neither of the two folders may be inside the other.

@@ -8,6 +8,7 @@ import file_details
 import io
 import ./layout_csv
 import ./layouts { County, Layout }
+import ./ownership
 
 // Holding one keeps every other rebuild out of the folder.
 pub type OutputFolder { top: Path, lock: io.Lock }
@@ -102,13 +103,15 @@ pub fn OutputFolder.publish(self, previous: County, next: County, announce: fn(S
   changed = changed_texts(previous, next)
   if changed.is_empty() { return [] }
 
+  owners = ownership.list(@current())
   io.make_folders(@staging())
   for agency, _ in next.layouts {
     if changed.get(agency) is some(text) { @stage(agency, text) } else { @stage_unchanged(agency) }
   }
 
   io.sync(@staging())
-  if not io.swap(@staging(), @current(), durable: false) {
+  is_swapped = io.swap(@staging(), @current(), durable: false)
+  if not is_swapped {
     // This disk can't swap, so layouts/ is missing for a moment. After a crash, `open` puts it
     // back.
     io.rename(@current(), @set_aside())
@@ -117,6 +120,9 @@ pub fn OutputFolder.publish(self, previous: County, next: County, announce: fn(S
 
   for agency, _ in changed { announce(agency) }
   io.sync(@top)
+
+  // Someone may have run chown or chmod on a layout after its next version was made.
+  ownership.pass_on_changes(owners, if is_swapped { @staging() } else { @set_aside() }, @current())
   @clear_spares()
   changed.keys()
 }
@@ -148,15 +154,35 @@ fn OutputFolder.stage(self, agency: Str, text: Str) {
     after io.File.add(_, _) returned _ { io.File.sync returned _ }
   }
 
-  file = io.create_new("{@staging()}/{agency}.csv", replacing: "{@current()}/{agency}.csv")
-  file.add(text)
-  file.sync()
+  @write_staged(agency, text).sync()
 }
 
 fn OutputFolder.stage_unchanged(self, agency: Str) {
-  claim if succeeds { file_details.copy_with_times returned _ }
+  claim if succeeds {
+    last io.read(_, _) returned bytes and io.File.add(_, bytes) returned _
+  }
 
-  file_details.copy_with_times("{@current()}/{agency}.csv", "{@staging()}/{agency}.csv")
+  claim if succeeds {
+    after io.File.add(_, _) returned _ { io.File.sync returned _ }
+  }
+
+  original: Path = "{@current()}/{agency}.csv"
+  was = file_details.metadata(original, follow: false) else fail io.error(original, :missing)
+  file = @write_staged(agency, io.read(original))
+  file_details.set_metadata(file, modified: was.modified, accessed: was.accessed)
+  file.sync()
+}
+
+// The file gets the owner, group and permissions of the one that it's to replace.
+fn OutputFolder.write_staged(self, agency: Str, contents: [u8]) -> io.File {
+  original: Path = "{@current()}/{agency}.csv"
+  staged: Path = "{@staging()}/{agency}.csv"
+  file = io.create_new(staged, replacing: original)
+  file.add(contents)
+
+  // `create_new` leaves out part of the mode, above all if this user can't keep the group.
+  ownership.pass_on(original, staged)
+  file
 }
 
 fn report_in(top: Path) -> Path { "{top}/report.txt" }
