@@ -639,3 +639,31 @@ test "a layout's new owner and mode last, whenever in a rebuild they're set" wit
     }
   })
 }
+
+const restored = "zone,position,channel,shared\nParks,7,Ranger,no\n"
+
+test "a layout that's restored during a rebuild is there afterward, with no template"
+    with scenarios {
+  with_county(() => {
+    _ = run_command(once)
+    for operation in 1..1000 {
+      save_template("fire", "Interop: *IOP1 Now{operation}")
+      (result, restore) = sim.pause_at_file_operation(
+        operation,
+        1m,
+        () => run_command(once),
+        _ => write_file("out/layouts/parks.csv", restored),
+      )
+
+      if restore is none {
+        expect operation > 20  // So the restores did fall within a rebuild.
+        break
+      }
+
+      expect result.exit_code == 0 and read_file("out/layouts/parks.csv") == restored
+      expect run_command(once).exit_code == 0
+      expect report_has("Layouts with no template, left in place:\n  parks\n")
+      remove_file("out/layouts/parks.csv")
+    }
+  })
+}
