@@ -1,8 +1,10 @@
 // These tests run the real main on a simulated machine.
+import file_changes
 import file_details
+import io
 import server/scenarios {
-  CommandResult, check_all_or_nothing, check_concurrent, read_file, remove_file, run_command,
-  start_command, write_file,
+  CommandResult, check_all_or_nothing, check_concurrent, main_host, read_file, remove_file,
+  run_command, start_command, write_file,
 }
 import sim
 import tasks
@@ -665,5 +667,62 @@ test "a layout that's restored during a rebuild is there afterward, with no temp
       expect report_has("Layouts with no template, left in place:\n  parks\n")
       remove_file("out/layouts/parks.csv")
     }
+  })
+}
+
+// Fire's layout is rewritten, and ems gets its first. The sheriff's comes out the same, roads has
+// only a layout, and parks has nothing.
+test "whichever layout is saved, and whenever, it's kept, with .old if the rebuild made its own"
+    with scenarios {
+  with_county(() => {
+    can_swap = each(true, false)
+    main_host().edit_disk(disk => { disk.supports_swaps = can_swap })
+    agency = each("fire", "ems", "sheriff", "roads", "parks")
+    is_in_place = each(false, true)
+    path: Path = "out/layouts/{agency}.csv"
+    var outcomes = List<Text>()
+    for operation in 1..1000 {
+      io.remove_tree("out")
+      save_layout("fire", ["Interop,2,IOP1,yes"])
+      save_layout("roads", ["Roads,1,Plow,no"])
+      save_layout("sheriff", ["Interop,2,IOP1,yes"])
+      save_template("sheriff", "Interop: *IOP1")
+      save_template("ems", "Interop: *IOP1")
+      (result, save) = sim.pause_at_file_operation(
+        operation,
+        1m,
+        () => run_command(once),
+        _ => {
+          if not io.exists("out/layouts") { return false }
+          if is_in_place {
+            file_changes.create(path).add(restored)
+          } else {
+            io.save(path, restored)
+          }
+
+          true
+        },
+      )
+
+      is_saved = save else break
+      if not is_saved { continue }
+      expect result.exit_code == 0 and io.list_names("out") == ["layouts", "report.txt"]
+      kept_as =
+        io.list_names("out/layouts").filter(name => { read_file("out/layouts/{name}") == restored })
+
+      outcomes.push(kept_as.join(" "))
+      expect result.stderr.contains(".csv.old") == (kept_as == ["{agency}.csv.old"])
+    }
+
+    // It's saved before the rebuild reads that layout, then before the swap, and then after it. A
+    // disk that can't swap has no safe way to put it over the copy of a layout.
+    expected: List<Text> = match agency {
+      "fire" | "ems" | "sheriff" => ["", "{agency}.csv.old", "{agency}.csv"]
+      "roads" if not can_swap => ["roads.csv", "roads.csv.old", "roads.csv"]
+      else => ["{agency}.csv"]
+    }
+
+    outcomes.dedup()
+    expect outcomes == expected
   })
 }

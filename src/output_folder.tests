@@ -1,6 +1,6 @@
 import clock { FakeRandom }
 import system { FakeDisk }
-import ./samples { county_of }
+import ./samples { county_of, layout_of }
 
 with Fs, Disk, FileInfo, FileControl = FakeDisk.new(), Random = FakeRandom.new()
 
@@ -114,4 +114,49 @@ test "whichever layout was edited to disagree, the failure tells it from the res
   }
 
   expect false
+}
+
+// Roads gets its first layout, which mustn't turn up among the old ones.
+test "whenever the power fails, a layout that was saved meanwhile is kept, and the rest don't mix" {
+  Fs.supports_swaps = each(true, false)
+  _ = save(before())
+  next = county_of([
+    ("ems", "Z: e=1"),
+    ("fire", "Z: *X=2"),
+    ("roads", "Z: *X=2"),
+    ("sheriff", "Z: *X=2"),
+  ])
+
+  agency = each("ems", "fire", "parks", "roads")
+  mine = layout_csv.encode(layout_of("Z: mine=7"))
+  cut = each(0..=70)
+  is_saved = {
+    folder = OutputFolder.open("out")
+    previous = folder.load()
+    io.save("out/layouts/{agency}.csv", mine)
+    Disk.power_loss_after = cut
+    _ = folder.publish(previous, next, _ => {})
+    true
+  } catch _ {
+    false
+  }
+
+  expect is_saved or cut < 70  // The cuts reach past the last change.
+  Disk.restart(each(0..4))
+  others = loaded().without(Set.of([copy agency]))
+  expect others == next.without(Set.of([copy agency]))
+    or (others == before().without(Set.of([copy agency])) and not is_saved)
+  expect ["csv", "csv.old"].count(ending => {
+    Fs.files.get("out/layouts/{agency}.{ending}")?.utf8() == mine
+  }) == 1
+}
+
+test "whenever the power fails, a layout that's removed afterward doesn't come back" {
+  _ = save(before())
+  Disk.power_loss_after = each(0..=50)
+  _ = save(after()) catch _ { [] }
+  Disk.restart(each(0..4))
+  agency = each("ems", "fire")
+  io.remove("out/layouts/{agency}.csv")
+  expect not loaded().layouts.has(agency) and io.list_names("out/layouts").size == 2
 }
