@@ -25,6 +25,7 @@ None.
 12. In a conflict, an opposing agency counts once, however many talkgroups it's about.
 13. Run as root, a rebuild never changes my layout's owner, group or permissions. Run as another
     user, it keeps as much of them as that user may set.
+14. A rebuild never deletes a layout that I add while it runs.
 
 ## Other rules
 Names
@@ -109,6 +110,11 @@ Files
   after a crash until the next rebuild.
 - Unchanged layouts keep their modification times, and files among them that aren't CSV are kept. A
   crash can hide those until the next rebuild, and one whose name is taken by then gets .old added.
+- A layout that's saved during a rebuild counts from the next one, which stops if it disagrees with
+  the others. It gets .old added if this rebuild used that agency's template, or if it replaced a
+  layout on a disk that can't swap files. The log gives the name that it got, and a crash can hide
+  it until the next rebuild. One with just the bytes that the rebuild read or wrote for that agency
+  isn't kept as well.
 - Under a user other than root, a rebuild that changes any layout makes them all that user's. Each
   keeps its mode, even if it gets that user's group because the user isn't in its own.
 - Neither of the two folders may be inside the other.

@@ -6,8 +6,10 @@
 import file_changes
 import file_details
 import io
+import logging
 import ./layout_csv
 import ./layouts { County, Layout }
+import ./manifest { Manifest }
 import ./ownership
 
 // Holding one keeps every other rebuild out of the folder.
@@ -33,6 +35,7 @@ pub fn OutputFolder.open(top: Path) -> OutputFolder {
 fn OutputFolder.current(self) -> Path { "{@top}/layouts" }
 fn OutputFolder.staging(self) -> Path { "{@top}/.layouts-next" }
 fn OutputFolder.set_aside(self) -> Path { "{@top}/.layouts-old" }
+fn OutputFolder.manifest_file(self) -> Path { "{@top}/.layouts-manifest" }
 
 // Spreadsheets make files such as ~$fire.csv beside one that they have open.
 fn agency_of(file_name: Str) -> Str? {
@@ -50,8 +53,11 @@ pub DamagedLayout is Shown {
   }
 }
 
-pub fn OutputFolder.load(self) -> County {
-  var found = Map<Text, Layout>()
+// The layouts, and the text of each agency's file.
+pub data Saved { county: County, texts: Map<Text, Text> }
+
+pub fn OutputFolder.load(self) -> Saved {
+  var found = Map<Text, Layout>(), texts = Map<Text, Text>()
   folder = io.Folder.open_to_read(@current())
   for name in folder.list_names() {
     agency = agency_of(name) else continue
@@ -59,17 +65,26 @@ pub fn OutputFolder.load(self) -> County {
     found[agency] = layout_csv.decode(text) catch damage {
       fail DamagedLayout { agency, reason: "{damage}" }
     }
+
+    texts[agency] = text
   }
 
-  County.of(found)
+  Saved { county: County.of(found), texts }
 }
 
 // Replaces `previous`, which `load` returned, with `next`. Returns the agencies whose layouts
 // changed. The others' files keep their bytes and their times, which show whose radios are stale.
+// `rebuilt` has the agencies whose templates were used, whether or not that changed anything.
 //
 // `announce` gets each of those agencies as soon as the folders are swapped, since their layouts
 // have changed even if the rest then fails.
-pub fn OutputFolder.publish(self, previous: County, next: County, announce: fn(Str)) -> List<Text> {
+pub fn OutputFolder.publish(
+  self,
+  previous: Saved,
+  next: County,
+  rebuilt: Set<Text>,
+  announce: fn(Str),
+) -> List<Text> {
   // The folders aren't swapped until each agency's file is ready: either written with its own
   // layout's text, or copied because that text hasn't changed.
   claim before io.swap(_, _) {
@@ -77,8 +92,10 @@ pub fn OutputFolder.publish(self, previous: County, next: County, announce: fn(S
       (any OutputFolder.stage(_, staged, text) returned _ {
         staged == agency and text == layout_csv.encode(layout)
       })
-        or (OutputFolder.stage_unchanged(_, agency) returned _
-          and previous.layouts.get(agency) is some(was)
+        or ((any OutputFolder.stage_unchanged(_, staged, text) returned _ {
+          staged == agency and previous.texts.get(agency) == text
+        })
+          and previous.county.layouts.get(agency) is some(was)
           and layout_csv.encode(was) == layout_csv.encode(layout))
     }
   }
@@ -87,7 +104,7 @@ pub fn OutputFolder.publish(self, previous: County, next: County, announce: fn(S
 
   // Rule 11: a layout that's the same as before is never written afresh.
   claim before OutputFolder.stage(_, agency, _) {
-    next.layouts.get(agency) != previous.layouts.get(agency)
+    next.layouts.get(agency) != previous.county.layouts.get(agency)
   }
 
   // They're only left as they are if no agency's text has changed.
@@ -95,21 +112,26 @@ pub fn OutputFolder.publish(self, previous: County, next: County, announce: fn(S
     io.swap returned true
       or (io.swap returned false and io.rename returned _)
       or every agency, layout in next.layouts {
-        previous.layouts.get(agency) is some(was)
+        previous.county.layouts.get(agency) is some(was)
           and layout_csv.encode(was) == layout_csv.encode(layout)
       }
   }
 
-  changed = changed_texts(previous, next)
+  changed = changed_texts(previous.county, next)
   if changed.is_empty() { return [] }
 
   owners = ownership.list(@current())
   io.make_folders(@staging())
   for agency, _ in next.layouts {
-    if changed.get(agency) is some(text) { @stage(agency, text) } else { @stage_unchanged(agency) }
+    if changed.get(agency) is some(text) {
+      @stage(agency, text)
+    } else {
+      @stage_unchanged(agency, previous.texts[agency])
+    }
   }
 
   io.sync(@staging())
+  manifest_of(previous, changed, rebuilt).save(@manifest_file())
   is_swapped = io.swap(@staging(), @current(), durable: false)
   if not is_swapped {
     // This disk can't swap, so layouts/ is missing for a moment. After a crash, `open` puts it
@@ -125,6 +147,16 @@ pub fn OutputFolder.publish(self, previous: County, next: County, announce: fn(S
   ownership.pass_on_changes(owners, if is_swapped { @staging() } else { @set_aside() }, @current())
   @clear_spares()
   changed.keys()
+}
+
+fn manifest_of(previous: Saved, changed: Map<Text, Text>, rebuilt: Set<Text>) -> Manifest {
+  var listed = Manifest.new()
+  for agency, text in previous.texts {
+    listed.add(agency, text, if rebuilt.has(agency) { :rebuilt } else { :left_in_place })
+  }
+
+  for agency, text in changed { listed.add(agency, text, :rebuilt) }
+  listed
 }
 
 fn changed_texts(previous: County, next: County) -> Map<Text, Text> {
@@ -157,28 +189,26 @@ fn OutputFolder.stage(self, agency: Str, text: Str) {
   @write_staged(agency, text).sync()
 }
 
-fn OutputFolder.stage_unchanged(self, agency: Str) {
-  claim if succeeds {
-    last io.read(_, _) returned bytes and io.File.add(_, bytes) returned _
-  }
-
+// `text` is what was read. The file may have been saved again since, or be half-written.
+fn OutputFolder.stage_unchanged(self, agency: Str, text: Str) {
+  claim if succeeds { io.File.add(_, text.bytes) returned _ }
   claim if succeeds {
     after io.File.add(_, _) returned _ { io.File.sync returned _ }
   }
 
   original: Path = "{@current()}/{agency}.csv"
   was = file_details.metadata(original, follow: false) else fail io.error(original, :missing)
-  file = @write_staged(agency, io.read(original))
+  file = @write_staged(agency, text)
   file_details.set_metadata(file, modified: was.modified, accessed: was.accessed)
   file.sync()
 }
 
 // The file gets the owner, group and permissions of the one that it's to replace.
-fn OutputFolder.write_staged(self, agency: Str, contents: [u8]) -> io.File {
+fn OutputFolder.write_staged(self, agency: Str, text: Str) -> io.File {
   original: Path = "{@current()}/{agency}.csv"
   staged: Path = "{@staging()}/{agency}.csv"
   file = io.create_new(staged, replacing: original)
-  file.add(contents)
+  file.add(text)
 
   // `create_new` leaves out part of the mode, above all if this user can't keep the group.
   ownership.pass_on(original, staged)
@@ -198,32 +228,66 @@ pub fn report_failure(top: Path, text: Str) {
   }
 }
 
-// Removes the layouts that aren't current. Anything else that people left among them is moved back
-// to layouts/.
+// Removes the layouts that aren't current. Anything that people left or saved among them is moved
+// back to layouts/.
+//
+// The manifest is there from just before the swap until this ends. Without one, a spare folder was
+// never layouts/, so every layout in it is the program's own, and may be half-written.
 fn OutputFolder.clear_spares(self) {
+  listed = Manifest.load(@manifest_file())
   for spare in [@staging(), @set_aside()] {
     if not io.exists(spare) { continue }
     _ = file_changes.remove_temps(spare)
-    for name in io.list_names(spare) {
-      if agency_of(name) is none {
-        @move_back("{spare}/{name}", name)
-      } else {
-        io.remove("{spare}/{name}", durable: false)
-      }
+
+    // More can arrive, from a shell that was in layouts/ before the swap.
+    loop {
+      names = io.list_names(spare)
+      if names.is_empty() { break }
+      for name in names { @clear_spare(spare, name, listed) }
     }
 
     io.remove(spare)
   }
+
+  if listed is not none { io.remove(@manifest_file()) }
 }
 
-// After a crash the name may be taken, either by the same file or by one that's been saved since.
-fn OutputFolder.move_back(self, from: Path, name: Str) {
+fn OutputFolder.clear_spare(self, spare: Path, name: Str, listed: Manifest?) {
+  from: Path = "{spare}/{name}"
+  agency = agency_of(name) else {
+    _ = @move_back(from, name)
+    return
+  }
+
+  if listed is some(known) and known.origin_of(spare, agency) is none {
+    is_copy = known.origin_of(@current(), agency) == :left_in_place
+    kept_as = if is_copy and @swap_back(spare, name) { copy name } else { @move_back(from, name) }
+    logging.warn("layout saved during a rebuild", [
+      ("agency", "{agency}"),
+      ("kept_as", "{kept_as}"),
+    ])
+  } else {
+    io.remove(from, durable: false)
+  }
+}
+
+// Puts a file in place of the copy of its older version, and returns whether it could. A rename
+// would delete whatever had been saved over that copy in the last moment.
+fn OutputFolder.swap_back(self, spare: Path, name: Str) -> Bool {
+  io.swap("{spare}/{name}", "{@current()}/{name}") catch io.Error { reason: :busy, .. } { false }
+}
+
+// Returns the name that it got. Its own may be taken: by a new layout, or after a crash by the same
+// file or one that's been saved since.
+fn OutputFolder.move_back(self, from: Path, name: Str) -> Text {
   to: Path = "{@current()}/{name}"
   if not io.exists(to) {
     io.rename_new(from, to)
   } else if io.is_same_file(from, to) {
     io.remove(from)
   } else {
-    @move_back(from, "{name}.old")
+    return @move_back(from, "{name}.old")
   }
+
+  name
 }

@@ -12,11 +12,11 @@ fn after() -> County {
   county_of([("ems", "Z: e=1"), ("fire", "Z: *X=2"), ("sheriff", "Z: *X=2")])
 }
 
-fn loaded() -> County { OutputFolder.open("out").load() }
+fn loaded() -> County { OutputFolder.open("out").load().county }
 
 fn save(next: County) -> List<Text> {
   folder = OutputFolder.open("out")
-  folder.publish(folder.load(), next, _ => {})
+  folder.publish(folder.load(), next, Set.of(next.layouts.keys()), _ => {})
 }
 
 test "only the layouts that differ are written" {
@@ -135,7 +135,7 @@ test "whenever the power fails, a layout that was saved meanwhile is kept, and t
     previous = folder.load()
     io.save("out/layouts/{agency}.csv", mine)
     Disk.power_loss_after = cut
-    _ = folder.publish(previous, next, _ => {})
+    _ = folder.publish(previous, next, Set.of(["fire", "roads", "sheriff"]), _ => {})
     true
   } catch _ {
     false
@@ -159,4 +159,28 @@ test "whenever the power fails, a layout that's removed afterward doesn't come b
   agency = each("ems", "fire")
   io.remove("out/layouts/{agency}.csv")
   expect not loaded().layouts.has(agency) and io.list_names("out/layouts").size == 2
+}
+
+test "a link or a folder that's given a layout's name meanwhile is kept too" {
+  _ = save(before())
+  folder = OutputFolder.open("out")
+  previous = folder.load()
+  io.make_folders("out/layouts/parks.csv")
+  file_details.make_symlink("fire.csv", "out/layouts/roads.csv")
+  _ = folder.publish(previous, after(), Set(), _ => {})
+  expect io.list_names("out/layouts")
+    == ["ems.csv", "fire.csv", "parks.csv", "roads.csv", "sheriff.csv"]
+}
+
+test "a layout that's still being saved at the swap ends up whole" {
+  _ = save(before())
+  folder = OutputFolder.open("out")
+  previous = folder.load()
+  agency = each("ems", "parks")
+  file = file_changes.create("out/layouts/{agency}.csv")
+  file.add("zone,position,")
+  _ = folder.publish(previous, after(), Set(), _ => {})
+  file.add("channel,shared\nZ,7,mine,no\n")
+  file.close()
+  expect folder.load().county.layouts[agency] == layout_of("Z: mine=7")
 }

@@ -65,21 +65,21 @@ fn update_in_isolation(templates: Path, only: Text?, output: OutputFolder) -> Ou
 // The templates are read under the output's lock, so an older reading can't replace a newer one.
 fn update(templates: Path, only: Text?, output: OutputFolder) -> Outcome {
   // What's published is the plan for the templates and layouts that were just read.
-  claim before OutputFolder.publish(_, was, next, _) {
+  claim before OutputFolder.publish(_, was, next, _, _) {
     last OutputFolder.load(_) returned loaded
       and last template_folder.read_all(_, _) returned found
       and last planner.plan(given, before_plan) returned made
-      and identical((given, before_plan), (found.templates, loaded))
+      and identical((given, before_plan), (found.templates, loaded.county))
       and identical((was, next), (loaded, made.county))
   }
 
   claim if succeeds { OutputFolder.publish returned _ }
 
   // Rule 11: every other agency keeps the layout that it had, or still has none.
-  claim before OutputFolder.publish(_, was, next, _) {
+  claim before OutputFolder.publish(_, was, next, _, _) {
     every agency: Text {
       if only is some(chosen) and agency != chosen {
-        next.layouts.get(agency) == was.layouts.get(agency)
+        next.layouts.get(agency) == was.county.layouts.get(agency)
       }
     }
   }
@@ -97,10 +97,11 @@ fn update(templates: Path, only: Text?, output: OutputFolder) -> Outcome {
 
   previous = output.load()
   contents = template_folder.read_all(templates, only)
-  plan = planner.plan(contents.templates, previous)
-  changed = output.publish(previous, plan.county, agency => {
+  plan = planner.plan(contents.templates, previous.county)
+  fitted = Set.of(contents.templates.keys().filter(agency => not plan.refusals.has(agency)))
+  changed = output.publish(previous, plan.county, fitted, agency => {
     logging.info("layout written", [("agency", "{agency}")])
-    if previous.layouts.get(agency) is some(before) {
+    if previous.county.layouts.get(agency) is some(before) {
       for move in moves.between(before, plan.county.layouts[agency]) { log_move(agency, move) }
     }
   })

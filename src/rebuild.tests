@@ -90,7 +90,7 @@ test "a template that's neither hidden nor a lock gets a layout, whatever its na
     each("a", "#", "$", "-", " ", "é") + rest.first_bytes(200).replace("/", "").replace("\0", "")
   Fs.write_file("in/{agency}.txt", template_text("Z: *X"))
   expect rebuild() == :all_fitted
-  expect OutputFolder.open("out").load().layouts.keys() == [agency]
+  expect OutputFolder.open("out").load().county.layouts.keys() == [agency]
 }
 
 // Each has a ~ where a mark may be typed, and a + where one has to be.
@@ -114,7 +114,7 @@ fn respelled(name: Str, edit rng: random.Rng) -> Text {
 
 // Where each of the agency's channels is, in its template's order.
 fn positions_in(output: Path, agency: Str, names: [Text]) -> List<Int?> {
-  layout = OutputFolder.open(output).load().layouts[agency]
+  layout = OutputFolder.open(output).load().county.layouts[agency]
   names.map(name => {
     kept = unicode.words(name).join(" ")
     layout.slots.first_where(slot => slot.channel.name == kept).map(slot => Int(slot.position))
@@ -203,7 +203,7 @@ test "one agency's rebuild is the same as if the other templates had been remove
     before = others.map(file_and_time)
     Fs.time += 5_000_000_000
     expect rebuild_only(chosen) == run(Folders { templates: "alone{round}", output: "expected" })
-    expect OutputFolder.open("out").load() == OutputFolder.open("expected").load()
+    expect OutputFolder.open("out").load().county == OutputFolder.open("expected").load().county
     expect others.map(file_and_time) == before
   }
 }

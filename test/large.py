@@ -95,6 +95,24 @@ def rebuild_only(chosen):
     return fitted
 
 
+def restore_while_rebuilding(edited):
+    """Saves a layout that has no template every few milliseconds, and checks that all are kept."""
+    write_template(edited, pool=16)
+    run = subprocess.Popen([os.environ["PROGRAM"], "--once", "in", "out"], stderr=subprocess.DEVNULL)
+    restored = []
+    while run.poll() is None and len(restored) < 500:
+        restored.append(Path(f"out/layouts/parks{len(restored)}.csv"))
+        Path("backup.csv").write_text("zone,position,channel,shared\nParks,7,Ranger,no\n")
+        os.rename("backup.csv", restored[-1])
+        time.sleep(0.005)
+    assert run.wait() == 0
+    assert not rebuild(f"after {len(restored)} restores")
+    report = Path("out/report.txt").read_text()
+    for path in restored:
+        assert f"\n  {path.stem}\n" in report
+        path.unlink()
+
+
 os.mkdir("in")
 names = [f"agency{number:03}" for number in range(AGENCIES)]
 for name in names:
@@ -105,6 +123,7 @@ for name in names[-2:]:
     write_template(name, pool=16)
 assert rebuild_only(names[-1])
 assert not rebuild("the edit that waited")
+restore_while_rebuilding(names[0])
 
 for name in names[:10]:
     write_template(name, pool=40)
