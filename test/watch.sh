@@ -70,3 +70,12 @@ kill $keeper
 status=0
 wait $keeper || status=$?
 test $status = 143  # This is how the shell reports SIGTERM.
+
+# With its own log among the templates, it rebuilds once and waits.
+timeout 120 "$PROGRAM" in out 2>> in/keeper.log &
+keeper=$!
+wait_for in/keeper.log '"rebuilt"'
+sleep 3
+test "$(grep -c '"rebuilt"' in/keeper.log)" = 1
+touch in/notes.md
+wait_for out/report.txt notes.md
