@@ -1,4 +1,5 @@
 import clock { FakeRandom }
+import file_details
 import sim
 import system { Disks, FakeDisk, FakeLog }
 import unix { FakeWatch }
@@ -169,5 +170,64 @@ test "the folder can go away and come back" {
     save("fire", "Z: *X c")
     wait(1s)
     expect rows("fire") == "Z,1,c,no Z,2,X,yes"
+  })
+}
+
+type Writing = held_open | appended | replaced | mode_changed
+
+// Writes ten times a second, for longer than any pause or delay.
+fn keep_writing(path: Path, writing: Writing) {
+  held = io.open_to_write(path)
+  for _ in 0..400 {
+    match writing {
+      :held_open => held.add("more\n")
+      :appended => io.append_lines(path, "more\n")
+      :replaced => io.save(path, "more\n")
+      :mode_changed => file_details.chmod(path, 0o640)
+    }
+
+    wait(100ms)
+  }
+}
+
+test "writing to a file that isn't a template neither starts a rebuild nor delays one" {
+  name = each("keeper.log", "ems.TXT", "fire.txt.bak")
+  Fs.write_file("in/{name}", "")
+  while_watching(() => {
+    tasks.cancel_when(
+      () => {
+        wait(3s)
+        expect logged("rebuilt") == 1
+        save("ems", "Z: *X")
+        wait(300ms)
+        expect logged("rebuilt") == 2
+
+        // Linux doesn't report this one.
+        Fs.write_file("in/ems.txt", template_text("Z: *X b"))
+        wait(13s)
+        expect logged("rebuilt") == 3 and rows("ems") == "Z,1,b,no Z,2,X,yes"
+      },
+      () => keep_writing("in/{name}", each(Writing.all)),
+    )
+  })
+}
+
+fn ignored() -> List<Text> {
+  report = io.read_text("out/report.txt")
+  listed = report.cut_text("ends in .txt:\n").1 else return []
+  listed.cut_text("\n\n").0.words().map(word => copy word)
+}
+
+test "adding, renaming or removing a file that isn't a template updates the report" {
+  while_watching(() => {
+    if each(false, true) { io.save("in/notes", "") } else { io.append_lines("in/notes", "a\n") }
+    wait(1s)
+    expect ignored() == ["notes"] and logged("rebuilt") == 2
+    io.rename("in/notes", "in/memo")
+    wait(1s)
+    expect ignored() == ["memo"] and logged("rebuilt") == 3
+    if each(false, true) { io.remove("in/memo") } else { io.rename("in/memo", "memo") }
+    wait(1s)
+    expect ignored().is_empty() and logged("rebuilt") == 4
   })
 }
