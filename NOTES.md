@@ -92,6 +92,8 @@ Files
 - Names that start with `.` or `~`, or end with `#` or `~`, are an editor's and are passed over. Other
   names that don't end in .txt are listed in the report. Subfolders aren't read, and a template
   that's a symbolic link is unfittable.
+- Writing to a file that isn't a template, or saving over it, neither starts a rebuild nor delays
+  one. Adding, renaming or removing such a file starts one, to update the report's list.
 - A rebuild waits for 200 ms without changes, or 10 s while a template that was written to is still
   open, and for about 30 s at most. A template that's still open then is unfittable for now. Linux
   tells that only to the file's owner or root, so another user's is read as it stands, and again

@@ -1,4 +1,4 @@
-// Rebuilds at the start, and then whenever the folder of templates changes.
+// Rebuilds at the start, and then whenever a template or the list of other files changes.
 import file_watch { TreeWatch }
 import io
 import logging
@@ -15,7 +15,7 @@ const pause = 200ms
 // some changes, such as setting a file's time, are reported as a write with no close.
 const pause_for_close = 10s
 
-// A file that never stops changing can't put a rebuild off for longer than this.
+// A template that never stops changing can't put a rebuild off for longer than this.
 const longest_delay = 30s
 
 // Nothing reports that a disk has room again, so a rebuild that couldn't finish is repeated.
@@ -46,11 +46,14 @@ pub fn run(folders: Folders) {
   }
 }
 
+// All that a rebuild depends on. The report only names the files that aren't templates.
+data Listing { templates: List<io.Entry> = [], other_names: Set<Text> = Set() }
+
 type Watcher {
   path: Path,
   folder: io.Stat,
   watch: TreeWatch,
-  last_seen: List<io.Entry>,
+  last_seen: Listing,
   unclosed: Set<Text> = Set(),
   has_ended: Bool = false,
 }
@@ -62,13 +65,22 @@ fn is_skipped(name: [u8], is_folder: Bool) -> Bool {
 fn Watcher.new(path: Path) -> Watcher {
   folder = io.stat(path) else fail io.error(path, :missing)
   watch = file_watch.watch_tree_filtered(path, [], is_skipped)
-  Watcher { path, folder, watch, last_seen: list_templates(path) else [] }
+  Watcher { path, folder, watch, last_seen: Listing.of(path) else Listing {} }
 }
 
 // Returns none if the folder can't be read, which is for a rebuild to report.
-fn list_templates(path: Path) -> List<io.Entry>? {
+fn Listing.of(path: Path) -> Listing? {
   entries = io.list(path) catch _ { return none }
-  entries.filter(entry => template_folder.agency_of(entry.name) is not none)
+  var listing = Listing {}
+  for entry in entries {
+    if template_folder.agency_of(entry.name) is not none {
+      listing.templates.push(entry)
+    } else if not template_folder.is_temporary(entry.name) {
+      listing.other_names.add(entry.name)
+    }
+  }
+
+  listing
 }
 
 fn Watcher.rebuild_until_replaced(edit self, folders: Folders) {
@@ -100,8 +112,8 @@ fn Watcher.wait_for_pause(edit self) {
 }
 
 fn Watcher.sees_change(edit self, limit: Duration) -> Bool {
-  reported = tasks.limit_waits(limit, () => @watch.next_skipping(is_skipped))
-  now = list_templates(@path) else @last_seen
+  reported = tasks.limit_waits(limit, () => @next_that_matter())
+  now = Listing.of(@path) else @last_seen
   before = replace(edit @last_seen, now)
   if reported is some(changes) {
     for change in changes { @note(change) }
@@ -109,11 +121,32 @@ fn Watcher.sees_change(edit self, limit: Duration) -> Bool {
   }
 
   // If a write isn't reported, its close won't be either.
-  for entry in @last_seen {
-    if not before.has(entry) { @unclosed.add(entry.name) }
+  for entry in @last_seen.templates {
+    if not before.templates.has(entry) { @unclosed.add(entry.name) }
   }
 
   @last_seen != before
+}
+
+// Returns none if the wait is cut short.
+fn Watcher.next_that_matter(edit self) -> List<unix.Change>? {
+  while not tasks.is_canceled() {
+    changes = try @watch.next_skipping(is_skipped)
+    if changes.any(change => @matters(change)) { return changes }
+  }
+
+  none
+}
+
+// What's in a file that isn't a template doesn't matter, and it may be this program's own log.
+fn Watcher.matters(self, change: unix.Change) -> Bool {
+  name = system.decode_file_name(change.name)
+  if name.is_empty() or template_folder.agency_of(name) is not none { return true }
+  match change.kind {
+    :written | :closed_after_write | :metadata_changed => false
+    :moved_here => not @last_seen.other_names.has(name)  // Otherwise it was only saved again.
+    :created | :removed | :moved_away | :watch_ended | :events_lost | :unreadable => true
+  }
 }
 
 // Every rebuild reads the whole folder, so it doesn't matter which files changed, or if events were

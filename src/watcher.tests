@@ -107,10 +107,11 @@ test "half of a template is never laid out, and a stalled writer doesn't hold up
 }
 
 test "a file that never stops changing doesn't put rebuilds off for ever" {
+  busy = each("busy.log", "busy.txt")
   while_watching(() => {
     save("ems", "Z: *X")
     for _ in 0..310 {
-      io.save("in/busy.log", "")
+      io.save("in/{busy}", "")
       wait(100ms)
     }
 
@@ -175,10 +176,10 @@ test "the folder can go away and come back" {
 
 type Writing = held_open | appended | replaced | mode_changed
 
-// Writes ten times a second, for longer than any pause or delay.
+// Writes ten times a second, until it's canceled.
 fn keep_writing(path: Path, writing: Writing) {
   held = io.open_to_write(path)
-  for _ in 0..400 {
+  loop {
     match writing {
       :held_open => held.add("more\n")
       :appended => io.append_lines(path, "more\n")
@@ -186,7 +187,7 @@ fn keep_writing(path: Path, writing: Writing) {
       :mode_changed => file_details.chmod(path, 0o640)
     }
 
-    wait(100ms)
+    if tasks.sleep(100ms) is not :woke { return }
   }
 }
 
@@ -207,7 +208,10 @@ test "writing to a file that isn't a template neither starts a rebuild nor delay
         wait(13s)
         expect logged("rebuilt") == 3 and rows("ems") == "Z,1,b,no Z,2,X,yes"
       },
-      () => keep_writing("in/{name}", each(Writing.all)),
+      () => keep_writing(
+        "in/{name}",
+        each(Writing.all),
+      ) catch io.Error { reason: :canceled, .. } {},
     )
   })
 }
