@@ -726,3 +726,39 @@ test "whichever layout is saved, and whenever, it's kept, with .old if the rebui
     expect outcomes == expected
   })
 }
+
+const held_pair = `"IOP 1" is at 1 in the layout left in place for ems, and "IOP 2" is at 1 in the layout left in place for sheriff, but this template has both in zone "Interop"`
+
+fn save_held_pair() {
+  write_file("in/fire.txt", iop_zone("Interop", 2))
+  save_layout("ems", ["Interop,1,IOP 1,yes"])
+  save_layout("sheriff", ["Interop,1,IOP 2,yes"])
+}
+
+test "--only names the layouts that hold two talkgroups at one position" with scenarios {
+  with_empty_folders(() => {
+    save_held_pair()
+    write_file("in/ems.txt", iop_zone("Interop", 1))
+    write_file("in/sheriff.txt", "zone Interop\n  at 1 shared IOP 2\n")
+    save_layout("fire", ["Interop,1,IOP 1,yes"])
+    before = agreeing.map(knob)
+    alone = run_only("fire")
+    expect alone.exit_code == 1 and alone.stderr.contains("sheriff")
+    expect report_has("fire (previous layout left in place): {held_pair}\n")
+    expect agreeing.map(knob) == before
+
+    everyone = run_command(once)
+    expect everyone.exit_code == 0 and everyone.stderr.contains("Interop/2")
+    expect knob("fire") == "1 IOP 2, 2 IOP 1"
+  })
+}
+
+test "so does a full rebuild, if those layouts have no templates" with scenarios {
+  with_empty_folders(() => {
+    save_held_pair()
+    before = agreeing.map(knob)
+    result = run_command(once)
+    expect result.exit_code == 1 and result.stderr.contains("IOP 2")
+    expect report_has("fire (no layout): {held_pair}\n") and agreeing.map(knob) == before
+  })
+}
