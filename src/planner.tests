@@ -182,12 +182,41 @@ test "once a template has fitted, no other agency's edit moves what it fixes" (s
   })
 }
 
-test "a clash is reported just if the refused template has a direct one" (seed: u32) {
-  each_rebuild(seed, with_fixed: true, (staff, previous, made) => {
-    fitted = staff.drafts.keys().filter(agency => not made.refusals.has(agency))
-    for agency, _ in made.refusals {
-      expect (clashes.find(agency, staff.all_templates(), made) is not none)
-        == staff.has_direct_clash(fitted + [agency], previous)
+fn check_clashes(staff: Staff, previous: County, made: Plan) {
+  fitted = staff.drafts.keys().filter(agency => not made.refusals.has(agency))
+  for agency, _ in made.refusals {
+    found = clashes.find(agency, staff.all_templates(), made)
+    is_direct = staff.has_direct_clash(fitted + [agency], previous)
+    expect (found is not none) == (is_direct or staff.has_held_pair(agency, fitted, previous))
+    some(:two_channels(first, second, zone, carrier)) = found else {
+      expect (found is not none) == is_direct
+      continue
+    }
+
+    expect is_direct == not (first.fixed_by.is_empty() and second.fixed_by.is_empty())
+    if is_direct { continue }
+
+    // All that the reason says of the pair is true.
+    expect carrier == agency and first.name != second.name and first.position == second.position
+    for pin in [first, second] {
+      channel = Channel(pin.name, zone, is_shared: true)
+      expect staff.drafts[agency].template().channels.has(channel) and not pin.kept_by.is_empty()
+      for holder in pin.kept_by {
+        expect holder != agency and not fitted.has(holder)
+        expect previous.layouts[holder].slots.has(Slot { channel, position: pin.position })
+      }
+    }
+  }
+}
+
+test "a refusal names a direct clash, or else a held pair, just if there is one" (seed: u32) {
+  each_rebuild(seed, with_fixed: each(false, true), (staff, previous, made) => {
+    check_clashes(staff, previous, made)
+
+    // With --only, every other layout is left in place.
+    for agency, draft in staff.drafts {
+      alone = Staff { drafts: Map.of_pairs([(agency, draft)]) }
+      check_clashes(alone, previous, plan(alone.all_templates(), previous))
     }
   })
 }

@@ -187,6 +187,16 @@ pub fn Staff.has_direct_clash(self, used: [Text], previous: County) -> Bool {
   })
 }
 
+// Whether other agencies' kept layouts have two of this agency's talkgroups at one position.
+pub fn Staff.has_held_pair(self, agency: Str, used: [Text], previous: County) -> Bool {
+  kept = previous.layouts.keys().filter(other => other != agency and not used.has(other))
+  held = kept.flat_map(other => entries_of(previous, other))
+  ours = held.filter(entry => @drafts[agency].carries(entry))
+  ours.any(
+    a => ours.any(b => a.number != b.number and a.zone == b.zone and a.position == b.position)
+  )
+}
+
 fn Draft.carries(self, wanted: Entry) -> Bool {
   @entries.any(entry => entry.number == wanted.number and entry.zone == wanted.zone)
 }
