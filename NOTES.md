@@ -19,7 +19,8 @@ None.
    my template is unfittable or wasn't rebuilt this time, and my previous layout is left as it was.
 9. Once my template has fitted, no other agency's edit moves a channel that it fixes.
 10. A county with no `at` lines gets the layouts and report that it did before there were any, as
-    quickly, apart from who wins a conflict (rule 12).
+    quickly, apart from who wins a conflict (rule 12) and the reason that's given when layouts hold
+    two talkgroups at one position.
 11. When only another agency is rebuilt, my layout's file keeps its bytes and its modification time,
     and if I have no layout I get none.
 12. In a conflict, an opposing agency counts once, however many talkgroups it's about.
@@ -73,6 +74,9 @@ Conflicts
   reason that the report gives, whatever else stops the template from fitting. It gives one clash.
   One with the layout of an agency that lost a conflict too comes last, since the two may only be
   waiting for each other.
+- Failing that, if other agencies' layouts that were left in place hold two of the template's
+  talkgroups at one position, the reason names that pair and those layouts, whatever else is wrong.
+  Here too, the layouts of agencies that lost a conflict come last.
 - Edits that only fit together are let in together, and aren't held up by a conflict that they're no
   part of. Where they do conflict with other edits, not every combination is tried.
 

@@ -1,6 +1,7 @@
-// Finds a direct clash between fixed positions, to tell staff why a template was refused. It plays
-// no part in deciding that.
+// Finds a direct clash between positions that are fixed or held by a layout, to tell staff why a
+// template was refused. It plays no part in deciding that.
 import ./channels { Channel, Position }
+import ./layouts { Place }
 import ./planner { Plan }
 import ./templates { Template }
 
@@ -19,24 +20,64 @@ pub type Clash =
 // The shared talkgroups that are pinned, by their zones and keys.
 type Pins = Map<(Text, Text), Pin>
 
-pub fn find(agency: Str, all_templates: Map<Text, Template>, plan: Plan) -> Clash? {
-  if all_templates.all((_, template) => template.fixed.is_empty()) { return none }
+// Returns a clash for each refused agency that has one.
+pub fn find_all(all_templates: Map<Text, Template>, plan: Plan) -> Map<Text, Clash> {
+  places = plan.county.shared_places()
+  Map.of_pairs(plan.refusals.filter_map((agency, _) => {
+    (agency, try find(agency, all_templates, plan, places))
+  }))
+}
+
+fn find(
+  agency: Str,
+  all_templates: Map<Text, Template>,
+  plan: Plan,
+  places: Map<Text, Place>,
+) -> Clash? {
   others = plan.county.layouts.keys().filter(other => other != agency).sorted()
 
   // Two that move a talkgroup together are in each other's way, but only because of a third.
   not_refused = others.filter(other => not plan.refusals.has(other))
-  find_among(not_refused, agency, all_templates, plan)
-    else find_among(others, agency, all_templates, plan)
+  fixed = find_fixed(not_refused, agency, all_templates, plan)
+    else find_fixed(others, agency, all_templates, plan)
+  if fixed is not none { return fixed }
+
+  // This test only saves going through every layout for every refusal.
+  if not has_two_at_one_place(all_templates[agency], places) { return none }
+  find_held(not_refused, agency, all_templates, plan)
+    else find_held(others, agency, all_templates, plan)
 }
 
-fn find_among(
+fn has_two_at_one_place(template: Template, places: Map<Text, Place>) -> Bool {
+  placed = template.channels.filter_map(channel => copy places.get(channel.key))
+  Set.of(placed).size < placed.size
+}
+
+fn is_used(agency: Str, all_templates: Map<Text, Template>, plan: Plan) -> Bool {
+  all_templates.has(agency) and not plan.refusals.has(agency)
+}
+
+// Finds two of the agency's talkgroups that layouts left in place hold at one position.
+fn find_held(
   others: [Text],
   agency: Str,
   all_templates: Map<Text, Template>,
   plan: Plan,
 ) -> Clash? {
+  kept = others.filter(other => not is_used(other, all_templates, plan))
+  find_on_radio(agency, all_templates[agency], pins_of(kept, Set(), all_templates, plan), _ => true)
+}
+
+// Finds a clash that a fixed position is part of.
+fn find_fixed(
+  others: [Text],
+  agency: Str,
+  all_templates: Map<Text, Template>,
+  plan: Plan,
+) -> Clash? {
+  if all_templates.all((_, template) => template.fixed.is_empty()) { return none }
   template = all_templates[agency]
-  used = others.filter(other => all_templates.has(other) and not plan.refusals.has(other))
+  used = others.filter(other => is_used(other, all_templates, plan))
   var pins = pins_of(others, Set.of(used), all_templates, plan)
   for channel in template.channels {
     if not channel.is_shared { continue }
@@ -50,7 +91,8 @@ fn find_among(
 
   // A layout that's left in place pins all of its talkgroups, so its clashes were found above.
   for carrier in [copy agency] + used {
-    if find_on_radio(carrier, all_templates[carrier], pins) is some(clash) { return clash }
+    clash = find_on_radio(carrier, all_templates[carrier], pins, pin => not pin.fixed_by.is_empty())
+    if clash is not none { return clash }
   }
 
   none
@@ -85,8 +127,8 @@ fn fixed_pin(channel: Channel, agency: Str, template: Template) -> Pin? {
   Pin { name: channel.name, position: try template.fixed.get(channel.key), fixed_by: [agency] }
 }
 
-// Finds two of the carrier's channels that are pinned to one position, where at least one is fixed.
-fn find_on_radio(carrier: Str, template: Template, pins: Pins) -> Clash? {
+// Finds two of the carrier's channels that are pinned to one position, where at least one `counts`.
+fn find_on_radio(carrier: Str, template: Template, pins: Pins, counts: fn(Pin) -> Bool) -> Clash? {
   var by_place = Map<(Str, Position), Pin>()
   for channel in template.channels {
     pinned = if channel.is_shared {
@@ -97,7 +139,7 @@ fn find_on_radio(carrier: Str, template: Template, pins: Pins) -> Clash? {
 
     pin = pinned else continue
     if by_place.get((channel.zone, pin.position)) is some(first)
-        and not (first.fixed_by.is_empty() and pin.fixed_by.is_empty()) {
+        and (counts(first) or counts(pin)) {
       return :two_channels(first, pin, channel.zone, carrier)
     }
 

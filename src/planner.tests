@@ -184,8 +184,9 @@ test "once a template has fitted, no other agency's edit moves what it fixes" (s
 
 fn check_clashes(staff: Staff, previous: County, made: Plan) {
   fitted = staff.drafts.keys().filter(agency => not made.refusals.has(agency))
+  by_agency = clashes.find_all(staff.all_templates(), made)
   for agency, _ in made.refusals {
-    found = clashes.find(agency, staff.all_templates(), made)
+    found = by_agency.get(agency)
     is_direct = staff.has_direct_clash(fitted + [agency], previous)
     expect (found is not none) == (is_direct or staff.has_held_pair(agency, fitted, previous))
     some(:two_channels(first, second, zone, carrier)) = found else {

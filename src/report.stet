@@ -17,8 +17,9 @@ pub fn unfittable(contents: Contents, plan: Plan) -> Map<Text, Text> {
 
   var reasons = Map<Text, Text>()
   for agency, problem in contents.problems { reasons[agency] = problem.message() }
+  found = clashes.find_all(contents.templates, plan)
   for agency, obstacle in plan.refusals {
-    reasons[agency] = match clashes.find(agency, contents.templates, plan) {
+    reasons[agency] = match found.get(agency) {
       some(clash) => explain_clash(agency, clash)
       none => explain(agency, obstacle)
     }

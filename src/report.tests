@@ -71,9 +71,11 @@ test "templates that weren't read are listed by name, apart from layouts that ha
 }
 
 test "a template that leaves no common positions is told which zone" {
-  contents = Contents { templates: templates_of([("ems", "Z: *A *B")]) }
-  expect report_for(contents, [("fire", "Z: *A=1"), ("roads", "Z: *B=1")])
-    .contains("ems (no layout): the shared talkgroups in zone \"Z\" can't all have positions")
+  ems = "Z: {talkgroups(1, 15)} *A"
+  fire = "Z: {talkgroups(1, 15)} *B"
+  agencies = [("ems", ems[..]), ("fire", fire[..]), ("sheriff", "Z: *A *B")]
+  expect report_for(Contents { templates: templates_of(agencies) })
+    .contains("sheriff (no layout): the shared talkgroups in zone \"Z\" can't all have positions")
 }
 
 expect explain("ems", :no_positions("Z", :gave_up)).contains("in zone \"Z\" took too long")
@@ -127,11 +129,18 @@ test "the layout of a template that was refused is named, if nothing else is in 
     == `"A" is fixed at 6 here, but at 9 in the layout left in place for fire`
 }
 
+test "two talkgroups that layouts hold at one position are named, unless a fixed one clashes" {
+  previous = [("fire", "Z: *A=1"), ("jail", "Z: *A=1 *C=2"), ("roads", "Z: *B=1")]
+  expect reason_for("ems", [("ems", each("Z: *A *B", "Z: *A *B x@5", "Z: *A *B Y: *C"))], previous)
+    == `"A" is at 1 in the layout left in place for fire, jail, and "B" is at 1 in the layout left in place for roads, but this template has both in zone "Z"`
+
+  // Jail's template is used, or else it loses a conflict and its layout is left in place.
+  agencies = [("ems", "Z: *A *B *C@3"), ("jail", each("Z: *A *C@2", "Y: *A *C"))]
+  expect reason_for("ems", agencies, previous)?.starts_with(`"C" is fixed at 3 here, but`) == true
+}
+
 test "with no direct clash, the reason is the usual one" {
   no_room = `the shared talkgroups in zone "Z" can't all have positions common to every agency`
-  expect reason_for("ems", [("ems", "Z: *A *B x@5")], [("fire", "Z: *A=1"), ("roads", "Z: *B=1")])
-    == no_room
-
   fire = "Z: {talkgroups(1, 15)} x@1"
   sheriff = "Z: {talkgroups(1, 15)} x@16"
   expect reason_for("sheriff", [("fire", fire[..]), ("sheriff", sheriff[..])]) == no_room
