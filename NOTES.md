@@ -31,8 +31,9 @@ None.
 ## Other rules
 Names
 - A name alone doesn't make a talkgroup shared, so two agencies may each have their own "Dispatch".
-- README.md says which channel names match. Their invisible marks are ignored too. A dash is any
-  that Unicode calls one, including a minus sign, and a digit can be in any script.
+- README.md says which channel names match. Their invisible marks are ignored too, apart from the
+  few that are refused as control characters. A dash is any that Unicode calls one, including a
+  minus sign, and a digit can be in any script.
 - A shared talkgroup's zone has to have exactly the same characters in every template, apart from
   the width of its spaces. Within a template, a zone that differs from another only in case or
   invisible marks is a repeat.

@@ -1,4 +1,6 @@
 # Reviews
+Bugs 1, 2, 4 and 5 have since been mended, and so has the last question. README.md gives the other
+points as limits.
 
 ## 2027-01-07, of ae7f03f
 Tried on the built program:
