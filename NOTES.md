@@ -122,6 +122,7 @@ Files
   layout on a disk that can't swap files. The log gives the name that it got, and a crash can hide
   it until the next rebuild. One with just the bytes that the rebuild read or wrote for that agency
   isn't kept as well.
+- A chown or chmod of a layout during a rebuild lasts, unless that rebuild then crashes or fails.
 - Under a user other than root, a rebuild that changes any layout makes them all that user's. Each
   keeps its mode, even if it gets that user's group because the user isn't in its own.
 - Neither of the two folders may be inside the other.

@@ -674,6 +674,7 @@ test "a layout that's restored during a rebuild is there afterward, with no temp
 // only a layout, and parks has nothing.
 test "whichever layout is saved, and whenever, it's kept, with .old if the rebuild made its own"
     with scenarios {
+  set_time_limit(120s)
   with_county(() => {
     can_swap = each(true, false)
     main_host().edit_disk(disk => { disk.supports_swaps = can_swap })

@@ -74,10 +74,11 @@ pub fn OutputFolder.load(self) -> Saved {
 
 // Replaces `previous`, which `load` returned, with `next`. Returns the agencies whose layouts
 // changed. The others' files keep their bytes and their times, which show whose radios are stale.
-// `rebuilt` has the agencies whose templates were used, whether or not that changed anything.
 //
 // `announce` gets each of those agencies as soon as the folders are swapped, since their layouts
 // have changed even if the rest then fails.
+//
+// `rebuilt` has the agencies whose templates were used, whether or not that changed anything.
 pub fn OutputFolder.publish(
   self,
   previous: Saved,
