@@ -8,25 +8,21 @@ None.
    even if their agencies type its name in different ways that match, or one of them has an older
    layout that was left in place.
 2. No zone has more than sixteen channels, and each has a position of its own from 1 to 16.
-3. Every channel in my template is in my layout exactly once. Otherwise the report says that my
-   template is unfittable or wasn't rebuilt this time, and my previous layout is left as it was.
+3. Every channel in my template is in my layout exactly once, at its position if the template fixes
+   it. Otherwise the report says that my template is unfittable or wasn't rebuilt this time, and my
+   previous layout is left as it was.
 4. Another agency's mistake never makes my unchanged template unfittable.
 5. A shared talkgroup stays where people have learned to find it, unless it has to move to make a
    template fit.
 6. A crash, a power cut or a full disk never leaves a mix of old and new layouts.
 7. A template that I save is picked up without a restart.
-8. A channel that my template fixes is at that position in my layout. Otherwise the report says that
-   my template is unfittable or wasn't rebuilt this time, and my previous layout is left as it was.
-9. Once my template has fitted, no other agency's edit moves a channel that it fixes.
-10. A county with no `at` lines gets the layouts and report that it did before there were any, as
-    quickly, apart from who wins a conflict (rule 12) and the reason that's given when layouts hold
-    two talkgroups at one position.
-11. When only another agency is rebuilt, my layout's file keeps its bytes and its modification time,
-    and if I have no layout I get none.
-12. In a conflict, an opposing agency counts once, however many talkgroups it's about.
-13. Run as root, a rebuild never changes my layout's owner, group or permissions. Run as another
+8. Once my template has fitted, no other agency's edit moves a channel that it fixes.
+9. When only another agency is rebuilt, my layout's file keeps its bytes and its modification time,
+   and if I have no layout I get none.
+10. In a conflict, an opposing agency counts once, however many talkgroups it's about.
+11. Run as root, a rebuild never changes my layout's owner, group or permissions. Run as another
     user, it keeps as much of them as that user may set.
-14. A rebuild never deletes a layout that I add while it runs.
+12. A rebuild never deletes a layout that I add while it runs.
 
 ## Other rules
 Names

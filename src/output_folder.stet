@@ -103,7 +103,7 @@ pub fn OutputFolder.publish(
 
   claim before io.swap(_, _) { io.sync returned _ }
 
-  // Rule 11: a layout that's the same as before is never written afresh.
+  // Rule 9: a layout that's the same as before is never written afresh.
   claim before OutputFolder.stage(_, agency, _) {
     next.layouts.get(agency) != previous.county.layouts.get(agency)
   }

@@ -30,14 +30,14 @@ pub fn plan(all_templates: Map<Text, Template>, previous: County) -> Plan {
     }
   }
 
-  // Rule 8: a channel that a template fixes is at that position, unless the template is refused.
+  // Rule 3: a channel that a template fixes is at that position, unless the template is refused.
   claim every agency, template in all_templates {
     result.refusals.has(agency)
       or (result.county.layouts.get(agency) is some(layout)
         and rules.are_as_fixed(layout.slots, template))
   }
 
-  // Rule 9: a template that's used will count as unchanged next time. And whatever the others say,
+  // Rule 8: a template that's used will count as unchanged next time. And whatever the others say,
   // a channel that's already where its template fixes it stays there, even if that one is refused.
   claim every agency, template in all_templates {
     result.refusals.has(agency)

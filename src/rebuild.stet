@@ -75,7 +75,7 @@ fn update(templates: Path, only: Text?, output: OutputFolder) -> Outcome {
 
   claim if succeeds { OutputFolder.publish returned _ }
 
-  // Rule 11: every other agency keeps the layout that it had, or still has none.
+  // Rule 9: every other agency keeps the layout that it had, or still has none.
   claim before OutputFolder.publish(_, was, next, _, _) {
     every agency: Text {
       if only is some(chosen) and agency != chosen {
