@@ -763,3 +763,97 @@ test "so does a full rebuild, if those layouts have no templates" with scenarios
     expect report_has("fire (no layout): {held_pair}\n") and agreeing.map(knob) == before
   })
 }
+
+// Fire lists this many channels of its own, and then IOP 1.
+fn save_fire_with_own(count: Int) {
+  own = List.filled_by(count, offset => "  channel Tac {offset + 1}\n").join("")
+  write_file("in/fire.txt", "zone Interop\n{own}  shared IOP 1\n")
+}
+
+test "a talkgroup can be a zone's sixteenth channel, and stays there if a seventeenth is added"
+    with scenarios {
+  with_empty_folders(() => {
+    save_fire_with_own(15)
+    write_file("in/sheriff.txt", "zone Interop\n  shared IOP 1\n  channel Car to Car\n")
+    write_file("in/notes.md", "Not a template.\n")
+    write_file("in/fire.txt~", "An editor's backup.\n")
+    full = run_command(once)
+    expect full.exit_code == 0 and full.stdout == "" and full.stderr.contains("rebuilt")
+
+    save_fire_with_own(16)
+    crowded = run_command(once)
+    expect crowded.exit_code == 1 and crowded.stderr.contains("17 channels")
+    expect knob("fire")?.ends_with("15 Tac 15, 16 IOP 1") == true
+    expect knob("sheriff") == "1 Car to Car, 16 IOP 1"
+    expect report_has("Ignored, since a template's name ends in .txt:\n  notes.md\n\n")
+  })
+}
+
+test "a talkgroup changes zone when the last template is edited, and keeps its position"
+    with scenarios {
+  with_empty_folders(() => {
+    write_file("in/fire.txt", iop_zone("Mutual Aid", 1))
+    write_file("in/sheriff.txt", iop_zone("Interop", 1))
+    for agency in ["fire", "sheriff"] { save_layout(agency, ["Interop,5,IOP 1,yes"]) }
+    first_edit = run_command(once)
+    expect first_edit.exit_code == 1 and first_edit.stderr.contains("for sheriff")
+    expect rows("fire") == "Interop,5,IOP 1,yes" and rows("sheriff") == rows("fire")
+
+    write_file("in/sheriff.txt", iop_zone("Mutual Aid", 1))
+    last_edit = run_command(once)
+    expect last_edit.exit_code == 0 and last_edit.stderr.contains("Mutual Aid/5")
+    expect rows("fire") == "Mutual Aid,5,IOP 1,yes" and rows("sheriff") == rows("fire")
+  })
+}
+
+test "when a new agency carries two talkgroups at one position, the less carried one moves"
+    with scenarios {
+  with_empty_folders(() => {
+    for (agency, name) in [("ems", "IOP 1"), ("fire", "IOP 2"), ("parks", "IOP 2")] {
+      write_file("in/{agency}.txt", "zone Interop\n  shared {name}\n")
+      save_layout(agency, ["Interop,1,{name},yes"])
+    }
+
+    write_file("in/sheriff.txt", iop_zone("Interop", 2))
+    result = run_command(once)
+    expect result.exit_code == 0 and result.stderr.contains("IOP 1")
+    expect knob("sheriff") == "1 IOP 2, 2 IOP 1" and knob("ems") == "2 IOP 1"
+    expect knob("fire") == "1 IOP 2" and knob("parks") == "1 IOP 2"
+  })
+}
+
+test "layouts that a crash left set aside are put back, and half-written ones are dropped"
+    with scenarios {
+  with_empty_folders(() => {
+    write_file("in/fire.txt", "zone Interop\n  channel Staging\n  shared IOP 1\n")
+    write_file("out/.layouts-old/fire.csv", "zone,position,channel,shared\nInterop,1,IOP 1,yes\n")
+    write_file("out/.layouts-next/fire.csv", "zone,posi")
+    result = run_command(once)
+    expect result.exit_code == 0 and result.stderr.contains("Interop/2")
+    expect knob("fire") == "1 IOP 1, 2 Staging"
+    expect io.list_names("out") == ["layouts", "report.txt"]
+  })
+}
+
+test "a layout with a position off the knob stops the rebuild, even if it has no template"
+    with scenarios {
+  with_empty_folders(() => {
+    write_file("in/fire.txt", "zone Interop\n  shared IOP 1\n  channel Staging\n")
+    save_layout("fire", ["Interop,1,IOP 1,yes"])
+    save_layout("sheriff", ["Interop,17,IOP 1,yes"])
+    result = run_command(once)
+    expect result.exit_code == 3 and result.stderr.contains("damaged")
+    expect knob("fire") == "1 IOP 1" and knob("sheriff") == "17 IOP 1"
+  })
+}
+
+test "two talkgroups can't be fixed at one position if a third agency carries both" with scenarios {
+  with_empty_folders(() => {
+    write_file("in/ems.txt", "zone Interop\n  at 4 shared IOP 1\n")
+    write_file("in/fire.txt", iop_zone("Interop", 2))
+    write_file("in/parks.txt", "zone Interop\n  at 4 shared IOP 2\n")
+    result = run_command(once)
+    expect result.exit_code == 1 and result.stderr.contains("fire has both")
+    expect knob("fire") == "2 IOP 2, 4 IOP 1" and knob("parks") is none
+  })
+}

@@ -1,4 +1,5 @@
 import clock { FakeRandom }
+import codec
 import system { FakeDisk }
 import ./samples { county_of, layout_of }
 
@@ -183,4 +184,31 @@ test "a layout that's still being saved at the swap ends up whole" {
   file.add("channel,shared\nZ,7,mine,no\n")
   file.close()
   expect folder.load().county.layouts[agency] == layout_of("Z: mine=7")
+}
+
+// An earlier version wrote this, in a rebuild that gave fire "Z: *X=1" in place of "Z: f=1" and
+// left ems's "Z: e=1" in place.
+const earlier_manifest =
+  "81ab5366582078204360011847ee845d2b12697cc369bdd31a7b080505a5522daf9779f82868c08e2e58205116089e"
+    + "0a1552e4523c7770310785943adec450fa7020a4fe2290962c9b8847c0e0eb582077748665e1d38abafa241e9a4b"
+    + "7e8b05b030f3390fd45c993f477e9b534bca83c0e0eb"
+
+fn text_of(short: Str) -> Text { layout_csv.encode(layout_of(short)) }
+
+test "a rebuild that an earlier version left just after the swap is tidied up" {
+  Fs.write_file("out/.layouts-manifest", codec.from_hex(earlier_manifest) else panic("it's hex"))
+  Fs.write_file("out/layouts/ems.csv", text_of("Z: e=1"))
+  Fs.write_file("out/layouts/fire.csv", text_of("Z: *X=1"))
+  were_saved_meanwhile = each(false, true)
+  (ems, fire) = if were_saved_meanwhile { ("Z: e=7", "Z: f=7") } else { ("Z: e=1", "Z: f=1") }
+  Fs.write_file("out/.layouts-next/ems.csv", text_of(ems))
+  Fs.write_file("out/.layouts-next/fire.csv", text_of(fire))
+
+  expect loaded() == county_of([("ems", ems), ("fire", "Z: *X=1")])
+  expect io.list_names("out") == ["layouts"]
+  if were_saved_meanwhile {
+    expect io.read_text("out/layouts/fire.csv.old") == text_of(fire)
+  } else {
+    expect io.list_names("out/layouts") == ["ems.csv", "fire.csv"]
+  }
 }

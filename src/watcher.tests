@@ -235,3 +235,14 @@ test "adding, renaming or removing a file that isn't a template updates the repo
     expect ignored().is_empty() and logged("rebuilt") == 4
   })
 }
+
+test "a new subfolder updates the report, and what's saved in it starts no rebuild" {
+  while_watching(() => {
+    io.make_folders("in/archive")
+    wait(3s)
+    expect ignored() == ["archive"] and logged("rebuilt") == 2
+    io.save("in/archive/ems.txt", template_text("Z: *X"))
+    wait(1m)
+    expect logged("rebuilt") == 2
+  })
+}
