@@ -1,16 +1,21 @@
-// Keeps the layouts on disk, as layouts/AGENCY.csv beside report.txt. They're the program's only
-// state.
+// Holds the program's state, and replaces it safely. The output folder has:
 //
-// A talkgroup that moves has to move in every file at once. So the next set is written to a folder
-// of its own, which is then swapped with layouts/.
-import file_changes
+//     layouts/AGENCY.csv  the layouts, which are all that one finished rebuild passes to the next
+//     report.txt          the report for staff, which is never read back
+//     .layouts-next/      the next layouts as they're written, or after a swap the old ones
+//     .layouts-old/       the old layouts, on a disk that can't swap two folders
+//     .layouts-manifest   what a rebuild read and wrote, from just before the swap until it's tidied
+//
+// A talkgroup that moves has to move in every file at once, so layouts/ is replaced as a whole. The
+// last three only outlast a rebuild that's interrupted, and the next one recovers from them.
 import file_details
 import io
-import logging
 import ./layout_csv
-import ./layouts { County, Layout }
+import ./layout_files { Saved }
+import ./layouts { County }
 import ./manifest { Manifest }
 import ./ownership
+import ./rescue
 
 // Holding one keeps every other rebuild out of the folder.
 pub type OutputFolder { top: Path, lock: io.Lock }
@@ -28,7 +33,7 @@ pub fn OutputFolder.open(top: Path) -> OutputFolder {
   }
 
   io.make_folders(folder.current())
-  folder.clear_spares()
+  folder.tidy_up()
   folder
 }
 
@@ -37,40 +42,7 @@ fn OutputFolder.staging(self) -> Path { "{@top}/.layouts-next" }
 fn OutputFolder.set_aside(self) -> Path { "{@top}/.layouts-old" }
 fn OutputFolder.manifest_file(self) -> Path { "{@top}/.layouts-manifest" }
 
-// Spreadsheets make files such as ~$fire.csv beside one that they have open.
-fn agency_of(file_name: Str) -> Str? {
-  if file_name.starts_with(".") or file_name.starts_with("~") { return none }
-  file_name.strip_suffix(".csv")
-}
-
-// Someone has changed a layout by hand. Guessing at what it held could move a talkgroup that's
-// still on that agency's radios.
-pub data DamagedLayout { agency: Text, reason: LogLine }
-
-pub DamagedLayout is Shown {
-  fn text(self) -> LogLine {
-    "the layout of {@agency} is damaged, so mend or remove it: {@reason}"
-  }
-}
-
-// The layouts, and the text of each agency's file.
-pub data Saved { county: County, texts: Map<Text, Text> }
-
-pub fn OutputFolder.load(self) -> Saved {
-  var found = Map<Text, Layout>(), texts = Map<Text, Text>()
-  folder = io.Folder.open_to_read(@current())
-  for name in folder.list_names() {
-    agency = agency_of(name) else continue
-    text = folder.read_text(name)
-    found[agency] = layout_csv.decode(text) catch damage {
-      fail DamagedLayout { agency, reason: "{damage}" }
-    }
-
-    texts[agency] = text
-  }
-
-  Saved { county: County.of(found), texts }
-}
+pub fn OutputFolder.load(self) -> Saved { layout_files.load(@current()) }
 
 // Replaces `previous`, which `load` returned, with `next`. Returns the agencies whose layouts
 // changed. The others' files keep their bytes and their times, which show whose radios are stale.
@@ -78,12 +50,14 @@ pub fn OutputFolder.load(self) -> Saved {
 // `announce` gets each of those agencies as soon as the folders are swapped, since their layouts
 // have changed even if the rest then fails.
 //
-// `rebuilt` has the agencies whose templates were used, whether or not that changed anything.
+// `used` has the agencies whose templates were used, whether or not that changed anything. It only
+// matters if someone saves a layout meanwhile. For those agencies the template wins, and the saved
+// file gets .old added. For any other, the saved file takes the place of the one that was read.
 pub fn OutputFolder.publish(
   self,
   previous: Saved,
   next: County,
-  rebuilt: Set<Text>,
+  used: Set<Text>,
   announce: fn(Str),
 ) -> List<Text> {
   // The folders aren't swapped until each agency's file is ready: either written with its own
@@ -132,7 +106,7 @@ pub fn OutputFolder.publish(
   }
 
   io.sync(@staging())
-  manifest_of(previous, changed, rebuilt).save(@manifest_file())
+  Manifest.of(previous.texts, changed, used).save(@manifest_file())
   is_swapped = io.swap(@staging(), @current(), durable: false)
   if not is_swapped {
     // This disk can't swap, so layouts/ is missing for a moment. After a crash, `open` puts it
@@ -146,18 +120,8 @@ pub fn OutputFolder.publish(
 
   // Someone may have run chown or chmod on a layout after its next version was made.
   ownership.pass_on_changes(owners, if is_swapped { @staging() } else { @set_aside() }, @current())
-  @clear_spares()
+  @tidy_up()
   changed.keys()
-}
-
-fn manifest_of(previous: Saved, changed: Map<Text, Text>, rebuilt: Set<Text>) -> Manifest {
-  var listed = Manifest.new()
-  for agency, text in previous.texts {
-    listed.add(agency, text, if rebuilt.has(agency) { :rebuilt } else { :left_in_place })
-  }
-
-  for agency, text in changed { listed.add(agency, text, :rebuilt) }
-  listed
 }
 
 fn changed_texts(previous: County, next: County) -> Map<Text, Text> {
@@ -197,7 +161,7 @@ fn OutputFolder.stage_unchanged(self, agency: Str, text: Str) {
     after io.File.add(_, _) returned _ { io.File.sync returned _ }
   }
 
-  original: Path = "{@current()}/{agency}.csv"
+  original: Path = "{@current()}/{layout_files.name_of(agency)}"
   was = file_details.metadata(original, follow: false) else fail io.error(original, :missing)
   file = @write_staged(agency, text)
   file_details.set_metadata(file, modified: was.modified, accessed: was.accessed)
@@ -206,8 +170,8 @@ fn OutputFolder.stage_unchanged(self, agency: Str, text: Str) {
 
 // The file gets the owner, group and permissions of the one that it's to replace.
 fn OutputFolder.write_staged(self, agency: Str, text: Str) -> io.File {
-  original: Path = "{@current()}/{agency}.csv"
-  staged: Path = "{@staging()}/{agency}.csv"
+  original: Path = "{@current()}/{layout_files.name_of(agency)}"
+  staged: Path = "{@staging()}/{layout_files.name_of(agency)}"
   file = io.create_new(staged, replacing: original)
   file.add(text)
 
@@ -229,66 +193,12 @@ pub fn report_failure(top: Path, text: Str) {
   }
 }
 
-// Removes the layouts that aren't current. Anything that people left or saved among them is moved
-// back to layouts/.
-//
-// The manifest is there from just before the swap until this ends. Without one, a spare folder was
-// never layouts/, so every layout in it is the program's own, and may be half-written.
-fn OutputFolder.clear_spares(self) {
+// The manifest has to outlast the spare folders, since it tells whose files are in them.
+fn OutputFolder.tidy_up(self) {
   listed = Manifest.load(@manifest_file())
   for spare in [@staging(), @set_aside()] {
-    if not io.exists(spare) { continue }
-    _ = file_changes.remove_temps(spare)
-
-    // More can arrive, from a shell that was in layouts/ before the swap.
-    loop {
-      names = io.list_names(spare)
-      if names.is_empty() { break }
-      for name in names { @clear_spare(spare, name, listed) }
-    }
-
-    io.remove(spare)
+    if io.exists(spare) { rescue.sort_and_remove(spare, @current(), listed) }
   }
 
   if listed is not none { io.remove(@manifest_file()) }
-}
-
-fn OutputFolder.clear_spare(self, spare: Path, name: Str, listed: Manifest?) {
-  from: Path = "{spare}/{name}"
-  agency = agency_of(name) else {
-    _ = @move_back(from, name)
-    return
-  }
-
-  if listed is some(known) and known.origin_of(spare, agency) is none {
-    is_copy = known.origin_of(@current(), agency) == :left_in_place
-    kept_as = if is_copy and @swap_back(spare, name) { copy name } else { @move_back(from, name) }
-    logging.warn("layout saved during a rebuild", [
-      ("agency", "{agency}"),
-      ("kept_as", "{kept_as}"),
-    ])
-  } else {
-    io.remove(from, durable: false)
-  }
-}
-
-// Puts a file in place of the copy of its older version, and returns whether it could. A rename
-// would delete whatever had been saved over that copy in the last moment.
-fn OutputFolder.swap_back(self, spare: Path, name: Str) -> Bool {
-  io.swap("{spare}/{name}", "{@current()}/{name}") catch io.Error { reason: :busy, .. } { false }
-}
-
-// Returns the name that it got. Its own may be taken: by a new layout, or after a crash by the same
-// file or one that's been saved since.
-fn OutputFolder.move_back(self, from: Path, name: Str) -> Text {
-  to: Path = "{@current()}/{name}"
-  if not io.exists(to) {
-    io.rename_new(from, to)
-  } else if io.is_same_file(from, to) {
-    io.remove(from)
-  } else {
-    return @move_back(from, "{name}.old")
-  }
-
-  name
 }

@@ -1,5 +1,6 @@
 import clock { FakeRandom }
 import codec
+import file_changes
 import system { FakeDisk }
 import ./samples { county_of, layout_of }
 
@@ -52,7 +53,7 @@ test "a file that a crash left among the old layouts doesn't replace a newer one
 test "a layout that was damaged isn't guessed at" {
   _ = save(before())
   io.save("out/layouts/sheriff.csv", "")
-  expect loaded() fails DamagedLayout { agency: "sheriff", .. }
+  expect loaded() fails layout_files.DamagedLayout { agency: "sheriff", .. }
 }
 
 test "whenever the power fails, the layouts are all old or all new" {
