@@ -10,6 +10,7 @@
 // last three only outlast a rebuild that's interrupted, and the next one recovers from them.
 import file_details
 import io
+import unix
 import ./layout_csv
 import ./layout_files { Saved }
 import ./layouts { County }
@@ -64,11 +65,11 @@ pub fn OutputFolder.publish(
   // layout's text, or copied because that text hasn't changed.
   claim before io.swap(_, _) {
     every agency, layout in next.layouts {
-      (any OutputFolder.stage(_, staged, text) returned _ {
-        staged == agency and text == layout_csv.encode(layout)
+      (any OutputFolder.stage(_, staged, text, is_copy) returned _ {
+        staged == agency and not is_copy and text == layout_csv.encode(layout)
       })
-        or ((any OutputFolder.stage_unchanged(_, staged, text) returned _ {
-          staged == agency and previous.texts.get(agency) == text
+        or ((any OutputFolder.stage(_, staged, text, is_copy) returned _ {
+          staged == agency and is_copy and previous.texts.get(agency) == text
         })
           and previous.county.layouts.get(agency) is some(was)
           and layout_csv.encode(was) == layout_csv.encode(layout))
@@ -78,8 +79,8 @@ pub fn OutputFolder.publish(
   claim before io.swap(_, _) { io.sync returned _ }
 
   // Rule 9: a layout that's the same as before is never written afresh.
-  claim before OutputFolder.stage(_, agency, _) {
-    next.layouts.get(agency) != previous.county.layouts.get(agency)
+  claim before OutputFolder.stage(_, agency, _, is_copy) {
+    is_copy or next.layouts.get(agency) != previous.county.layouts.get(agency)
   }
 
   // They're only left as they are if no agency's text has changed.
@@ -99,9 +100,9 @@ pub fn OutputFolder.publish(
   io.make_folders(@staging())
   for agency, _ in next.layouts {
     if changed.get(agency) is some(text) {
-      @stage(agency, text)
+      @stage(agency, text, is_copy: false)
     } else {
-      @stage_unchanged(agency, previous.texts[agency])
+      @stage(agency, previous.texts[agency], is_copy: true)
     }
   }
 
@@ -145,39 +146,35 @@ fn changed_texts(previous: County, next: County) -> Map<Text, Text> {
   changed
 }
 
-fn OutputFolder.stage(self, agency: Str, text: Str) {
+// Writes an agency's file for the next set. It gets the owner, group and permissions of the one
+// that it's to replace, and a copy gets its times too.
+//
+// Even a copy is written from `text`, since the file may have been saved again since it was read,
+// or be half-written.
+fn OutputFolder.stage(self, agency: Str, text: Str, is_copy: Bool) {
   claim if succeeds { io.File.add(_, text.bytes) returned _ }
   claim if succeeds {
     after io.File.add(_, _) returned _ { io.File.sync returned _ }
   }
 
-  @write_staged(agency, text).sync()
-}
-
-// `text` is what was read. The file may have been saved again since, or be half-written.
-fn OutputFolder.stage_unchanged(self, agency: Str, text: Str) {
-  claim if succeeds { io.File.add(_, text.bytes) returned _ }
-  claim if succeeds {
-    after io.File.add(_, _) returned _ { io.File.sync returned _ }
-  }
-
-  original: Path = "{@current()}/{layout_files.name_of(agency)}"
-  was = file_details.metadata(original, follow: false) else fail io.error(original, :missing)
-  file = @write_staged(agency, text)
-  file_details.set_metadata(file, modified: was.modified, accessed: was.accessed)
-  file.sync()
-}
-
-// The file gets the owner, group and permissions of the one that it's to replace.
-fn OutputFolder.write_staged(self, agency: Str, text: Str) -> io.File {
-  original: Path = "{@current()}/{layout_files.name_of(agency)}"
-  staged: Path = "{@staging()}/{layout_files.name_of(agency)}"
+  name = layout_files.name_of(agency)
+  original: Path = "{@current()}/{name}"
+  staged: Path = "{@staging()}/{name}"
+  copied = if is_copy { some(metadata_of(original)) } else { none }
   file = io.create_new(staged, replacing: original)
   file.add(text)
 
   // `create_new` leaves out part of the mode, above all if this user can't keep the group.
   ownership.pass_on(original, staged)
-  file
+  if copied is some(was) {
+    file_details.set_metadata(file, modified: was.modified, accessed: was.accessed)
+  }
+
+  file.sync()
+}
+
+fn metadata_of(path: Path) -> unix.Metadata {
+  file_details.metadata(path, follow: false) else fail io.error(path, :missing)
 }
 
 fn report_in(top: Path) -> Path { "{top}/report.txt" }
