@@ -19,7 +19,7 @@ import ./ownership
 import ./rescue
 
 // Holding one keeps every other rebuild out of the folder.
-pub type OutputFolder { top: Path, lock: io.Lock }
+pub type OutputFolder { pub readonly top: Path, lock: io.Lock }
 
 // Waits for any other rebuild to end, and tidies up after one that was interrupted.
 pub fn OutputFolder.open(top: Path) -> OutputFolder {
@@ -175,19 +175,6 @@ fn OutputFolder.stage(self, agency: Str, text: Str, is_copy: Bool) {
 
 fn metadata_of(path: Path) -> unix.Metadata {
   file_details.metadata(path, follow: false) else fail io.error(path, :missing)
-}
-
-fn report_in(top: Path) -> Path { "{top}/report.txt" }
-
-pub fn OutputFolder.save_report(self, text: Str) { io.save(report_in(@top), text) }
-
-// This needs no OutputFolder, since opening one may be what failed.
-pub fn report_failure(top: Path, text: Str) {
-  io.save(report_in(top), text) catch io.Error { reason: :full, .. } {
-    // That may make room, and otherwise no report is better than one that's out of date.
-    io.remove(report_in(top))
-    io.save(report_in(top), text)
-  }
 }
 
 // The manifest has to outlast the spare folders, since it tells whose files are in them.

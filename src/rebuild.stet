@@ -6,6 +6,7 @@ import ./moves { Move }
 import ./output_folder { OutputFolder }
 import ./planner
 import ./report
+import ./report_file
 import ./template_folder { NoSuchTemplate }
 
 pub data Folders { templates: Path, output: Path }
@@ -35,7 +36,7 @@ pub fn run(folders: Folders, only: Text? = none) -> Outcome {
 
 fn tell_failure(output: Path, reason: LogLine) -> Outcome {
   // Otherwise the report would go on saying that all is well.
-  output_folder.report_failure(
+  report_file.save_failure(
     output,
     "The last rebuild failed, so the layouts may be out of date:\n  {reason}\n",
   ) catch unsaved {
@@ -89,7 +90,7 @@ fn update(templates: Path, only: Text?, output: OutputFolder) -> Outcome {
     last template_folder.read_all(_, _) returned found
       and last planner.plan(_, _) returned made
       and last report.write(_, _, listed) returned text
-      and OutputFolder.save_report(_, text) returned _
+      and report_file.save(_, text) returned _
       and every agency: Text {
         listed.has(agency) == (found.problems.has(agency) or made.refusals.has(agency))
       }
@@ -111,7 +112,7 @@ fn update(templates: Path, only: Text?, output: OutputFolder) -> Outcome {
     logging.warn("unfittable template", [("agency", "{agency}"), ("reason", "{reason}")])
   }
 
-  output.save_report(report.write(contents, plan.county, reasons))
+  report_file.save(output, report.write(contents, plan.county, reasons))
   logging.log(:info, "rebuilt", numbers: [
     ("layouts", plan.county.layouts.size),
     ("changed", changed.size),
