@@ -53,10 +53,6 @@ fn has_two_at_one_place(template: Template, places: Map<Text, Place>) -> Bool {
   Set.of(placed).size < placed.size
 }
 
-fn is_used(agency: Str, all_templates: Map<Text, Template>, plan: Plan) -> Bool {
-  all_templates.has(agency) and not plan.refusals.has(agency)
-}
-
 // Finds two of the agency's talkgroups that layouts left in place hold at one position.
 fn find_held(
   others: [Text],
@@ -64,7 +60,7 @@ fn find_held(
   all_templates: Map<Text, Template>,
   plan: Plan,
 ) -> Clash? {
-  kept = others.filter(other => not is_used(other, all_templates, plan))
+  kept = others.filter(other => not plan.used.has(other))
   find_on_radio(agency, all_templates[agency], pins_of(kept, Set(), all_templates, plan), _ => true)
 }
 
@@ -77,7 +73,7 @@ fn find_fixed(
 ) -> Clash? {
   if all_templates.all((_, template) => template.fixed.is_empty()) { return none }
   template = all_templates[agency]
-  used = others.filter(other => is_used(other, all_templates, plan))
+  used = others.filter(other => plan.used.has(other))
   var pins = pins_of(others, Set.of(used), all_templates, plan)
   for channel in template.channels {
     if not channel.is_shared { continue }

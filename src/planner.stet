@@ -9,7 +9,8 @@ import ./placement { Obstacle }
 import ./rules { Lineup }
 import ./templates { Template }
 
-pub data Plan { county: County, refusals: Map<Text, Obstacle> }
+// Each agency whose template was read is in either `used` or `refusals`.
+pub data Plan { county: County, used: Set<Text>, refusals: Map<Text, Obstacle> }
 
 // The slots are the template's channels, one for one.
 spec fn carries(slots: [Slot], listed: [Channel]) -> Bool {
@@ -22,6 +23,10 @@ pub fn plan(all_templates: Map<Text, Template>, previous: County) -> Plan {
     result.refusals.has(agency)
       or (result.county.layouts.get(agency) is some(layout)
         and carries(layout.slots, template.channels))
+  }
+
+  claim every agency: Text {
+    result.used.has(agency) == (all_templates.has(agency) and not result.refusals.has(agency))
   }
 
   claim every agency: Text {
@@ -97,7 +102,8 @@ pub fn plan(all_templates: Map<Text, Template>, previous: County) -> Plan {
   next = next_layouts(all_templates, decision, previous)
   proof layouts_agree(next, all_templates, decision, previous)
   county = County.of(next) catch _ { panic("a shared talkgroup was given two places") }
-  Plan { county, refusals: decision.refusals }
+  used = Set.of(all_templates.keys().filter(agency => not decision.refusals.has(agency)))
+  Plan { county, used, refusals: decision.refusals }
 }
 
 fn next_layouts(

@@ -99,8 +99,7 @@ fn update(templates: Path, only: Text?, output: OutputFolder) -> Outcome {
   previous = output.load()
   contents = template_folder.read_all(templates, only)
   plan = planner.plan(contents.templates, previous.county)
-  fitted = Set.of(contents.templates.keys().filter(agency => not plan.refusals.has(agency)))
-  changed = output.publish(previous, plan.county, fitted, agency => {
+  changed = output.publish(previous, plan.county, plan.used, agency => {
     logging.info("layout written", [("agency", "{agency}")])
     if previous.county.layouts.get(agency) is some(before) {
       for move in moves.between(before, plan.county.layouts[agency]) { log_move(agency, move) }
@@ -112,7 +111,7 @@ fn update(templates: Path, only: Text?, output: OutputFolder) -> Outcome {
     logging.warn("unfittable template", [("agency", "{agency}"), ("reason", "{reason}")])
   }
 
-  report_file.save(output, report.write(contents, plan.county, reasons))
+  report_file.save(output, report.write(contents, plan, reasons))
   logging.log(:info, "rebuilt", numbers: [
     ("layouts", plan.county.layouts.size),
     ("changed", changed.size),

@@ -3,7 +3,7 @@ import printf
 import unicode
 import ./channels { Channel }
 import ./clashes { Clash, Pin }
-import ./layouts { County, Slot }
+import ./layouts { Slot }
 import ./placement { Listing, Obstacle }
 import ./planner { Plan }
 import ./template_folder { Contents }
@@ -78,26 +78,26 @@ fn describe(channel: Channel) -> Text {
   if channel.is_shared { "shared in zone \"{channel.zone}\"" } else { "an agency's own channel" }
 }
 
-pub fn write(contents: Contents, county: County, reasons: Map<Text, Text>) -> Text {
+pub fn write(contents: Contents, plan: Plan, reasons: Map<Text, Text>) -> Text {
+  county = plan.county
   refused = reasons.map((agency, reason) => {
     outcome = if county.layouts.has(agency) { "previous layout left in place" } else { "no layout" }
     "{agency} ({outcome}): {reason}"
   })
 
-  fitted = contents.templates.keys().filter(agency => not reasons.has(agency))
   orphans = county.layouts.keys().filter(agency => {
     not contents.templates.has(agency)
       and not contents.problems.has(agency)
       and not contents.unread.has(agency)
   })
 
-  "Templates: {fitted.size} fitted, {reasons.size} unfittable\n"
+  "Templates: {plan.used.size} fitted, {reasons.size} unfittable\n"
     + section("Unfittable", refused.sorted())
-    + section("Fitted", fitted)
+    + section("Fitted", plan.used.keys())
     + section("Not rebuilt this time", contents.unread.keys().sorted())
     + section("Layouts with no template, left in place", orphans)
     + section("Ignored, since a template's name ends in .txt", contents.other_files)
-    + section("Shared talkgroups", talkgroup_table(county, contents.templates, Set.of(fitted)))
+    + section("Shared talkgroups", talkgroup_table(plan, contents.templates))
 }
 
 fn section(title: Str, lines: [Text]) -> Text {
@@ -110,18 +110,14 @@ fn section(title: Str, lines: [Text]) -> Text {
 data Carried { slot: Slot, agencies: List<Text> = [], fixed_by: List<Text> = [] }
 
 // A misspelled talkgroup shows up here as one that only one agency carries.
-fn talkgroup_table(
-  county: County,
-  all_templates: Map<Text, Template>,
-  fitted: Set<Text>,
-) -> List<Text> {
+fn talkgroup_table(plan: Plan, all_templates: Map<Text, Template>) -> List<Text> {
   var by_key = Map<Text, Carried>()
-  for agency in county.layouts.keys().sorted() {
-    for slot in county.layouts[agency].slots {
+  for agency in plan.county.layouts.keys().sorted() {
+    for slot in plan.county.layouts[agency].slots {
       if not slot.channel.is_shared { continue }
       edit carried = by_key.get_or_insert(slot.channel.key, Carried { slot })
       carried.agencies.push(agency)
-      if fitted.has(agency) and all_templates[agency].fixed.has(slot.channel.key) {
+      if plan.used.has(agency) and all_templates[agency].fixed.has(slot.channel.key) {
         carried.fixed_by.push(agency)
       }
     }

@@ -2,7 +2,7 @@ import ./samples { county_of, talkgroups, templates_of }
 
 fn report_for(contents: Contents, previous: [(Str, Str)] = []) -> Text {
   plan = planner.plan(contents.templates, county_of(previous))
-  write(contents, plan.county, unfittable(contents, plan))
+  write(contents, plan, unfittable(contents, plan))
 }
 
 expect report_for(Contents {}) == "Templates: 0 fitted, 0 unfittable\n"
