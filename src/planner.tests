@@ -189,7 +189,7 @@ fn check_clashes(staff: Staff, previous: County, made: Plan) {
     found = by_agency.get(agency)
     is_direct = staff.has_direct_clash(fitted + [agency], previous)
     expect (found is not none) == (is_direct or staff.has_held_pair(agency, fitted, previous))
-    some(:two_channels(first, second, zone, carrier)) = found else {
+    some(:two_channels(clashes.Pair { first, second, zone, carrier })) = found else {
       expect (found is not none) == is_direct
       continue
     }

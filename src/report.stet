@@ -2,7 +2,7 @@
 import printf
 import unicode
 import ./channels { Channel }
-import ./clashes { Clash, Pin }
+import ./clashes { Clash, Pair, Pin }
 import ./layouts { Slot }
 import ./placement { Listing, Obstacle }
 import ./planner { Plan }
@@ -32,7 +32,7 @@ fn explain_clash(agency: Str, clash: Clash) -> Text {
   match clash {
     :two_positions(ours, theirs) =>
       "\"{ours.name}\" is {describe_pin(agency, ours)}, but {describe_pin(agency, theirs)}"
-    :two_channels(first, second, zone, carrier) => {
+    :two_channels(Pair { first, second, zone, carrier }) => {
       both = [first, second].map(pin => "\"{pin.name}\" is {describe_pin(agency, pin)}")
       owner = if carrier == agency { "this template" } else { carrier[..] }
       "{both.join(", and ")}, but {owner} has both in zone \"{zone}\""
