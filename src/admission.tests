@@ -1,5 +1,5 @@
 import random
-import ./samples { county_of, talkgroups, templates_of }
+import ./samples { borrowed, county_of, talkgroups, templates_of }
 
 fn refused(agencies: [(Str, Str)], previous: [(Str, Str)] = []) -> Text {
   decide(templates_of(agencies), county_of(previous)).refusals.keys().sorted().join(" ")
@@ -109,8 +109,8 @@ test "the pair are let in whatever the others do, and change nothing for them" (
     agencies.push((agency, zones.join(" ")))
   }
 
-  edits = agencies.map(pair => (pair.0[..], pair.1[..]))
-  layouts = previous.map(pair => (pair.0[..], pair.1[..]))
+  edits = borrowed(agencies)
+  layouts = borrowed(previous)
   expect refused_beside_a_pair(edits, layouts) == refused(edits, layouts)
 }
 
@@ -209,8 +209,6 @@ test "a layout wins, then the fewest opposing agencies, and then the first name"
 
   edits = contenders.map(one => (one.name, one.short()))
   layouts = contenders.filter(one => one.has_layout).map(one => one.name)
-  expect refused(
-    edits.map(pair => (pair.0[..], pair.1[..])),
-    layouts.map(name => (name[..], "Z: old=1")),
-  ) == losers.sorted().join(" ")
+  expect refused(borrowed(edits), layouts.map(name => (name[..], "Z: old=1")))
+    == losers.sorted().join(" ")
 }

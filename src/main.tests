@@ -8,6 +8,7 @@ import server/scenarios {
 }
 import sim
 import tasks
+import ./fixtures { rows }
 import ./samples { template_text }
 
 const once = "--once in out"
@@ -21,12 +22,6 @@ fn with_county(scene: fn()) {
 }
 
 fn save_template(agency: Str, short: Str) { write_file("in/{agency}.txt", template_text(short)) }
-
-// Returns the rows below the header, on one line.
-fn rows(agency: Str) -> Text? {
-  text = try read_file("out/layouts/{agency}.csv")
-  text.lines()[1..].join(" ")
-}
 
 fn report_has(text: Str) -> Bool { read_file("out/report.txt")?.contains(text) == true }
 

@@ -1,4 +1,4 @@
-import ./samples { county_of, talkgroups, templates_of }
+import ./samples { borrowed, county_of, talkgroups, templates_of }
 
 // Accepts every template, and keeps the layouts of the agencies that have none.
 fn placed(agencies: [(Str, Str)], previous: [(Str, Str)] = []) -> Text {
@@ -26,10 +26,7 @@ test "three templates that each fit may not fit together" {
     ("sheriff", "Z: *A *B"),
   ]
 
-  expect placed(agencies.map(pair => (pair.0[..], pair.1[..]))) fails Obstacle.no_positions(
-    "Z",
-    :impossible,
-  )
+  expect placed(borrowed(agencies)) fails Obstacle.no_positions("Z", :impossible)
 }
 
 const apart: [(Str, Str)] = [("ems", "Z: *A=1 *C=2"), ("fire", "Z: *B=1"), ("parks", "Z: *B=1")]

@@ -1,6 +1,6 @@
 import random
 import ./clashes
-import ./samples { county_of, layout_of, talkgroups, template_text, templates_of }
+import ./samples { borrowed, county_of, layout_of, talkgroups, template_text, templates_of }
 import ./small_county { Entry, Staff }
 
 test "an agency's own channels fill the positions around the shared ones" {
@@ -236,7 +236,7 @@ fn crowded_templates(edit rng: random.Rng, pool: Size) -> Map<Text, Template> {
     agencies.push(("agency{number}", short))
   }
 
-  templates_of(agencies.map(pair => (pair.0[..], pair.1[..])))
+  templates_of(borrowed(agencies))
 }
 
 test "when every template is edited at once, none that's refused gets in by just trying again" (

@@ -4,6 +4,7 @@ import io
 import random
 import system { FakeDisk, FakeLog }
 import unicode
+import ./fixtures { logged }
 import ./samples { template_text }
 
 with Fs, Disk, FileInfo, FileControl = FakeDisk.new(),
@@ -63,15 +64,13 @@ test "whichever change to the disk fails, the report says how the rebuild ended"
   expect report()?.contains(expected) == true
 }
 
-fn moves_logged() -> Int { Log.lines.count(line => line.contains("position changed")) }
-
 test "a move is logged even if tidying up after it fails" {
   prepare_move()
   Fs.write_file("out/layouts/notes.txt", "mine")
   Fs.denied = ["out/.layouts-next/notes.txt"]
   expect rebuild() == :failed
   expect io.read_text("out/layouts/fire.csv").contains("Y,1,X")
-  expect moves_logged() == 2
+  expect logged("position changed") == 2
 }
 
 test "whichever change to the disk fails, each move is logged once, when it's made" {
@@ -81,8 +80,8 @@ test "whichever change to the disk fails, each move is logged once, when it's ma
   _ = rebuild()
   Fs.failing_changes = []
   has_moved = io.exists("out/layouts") and io.read_text("out/layouts/fire.csv").contains("Y,1,X")
-  expect moves_logged() == if has_moved { 2 } else { 0 }
-  expect rebuild() == :all_fitted and moves_logged() == 2
+  expect logged("position changed") == if has_moved { 2 } else { 0 }
+  expect rebuild() == :all_fitted and logged("position changed") == 2
 }
 
 test "a template that's neither hidden nor a lock gets a layout, whatever its name" (rest: Text) {

@@ -49,10 +49,19 @@ pub fn layout_of(short: Str) -> Layout {
   Layout.of(slots) else panic("the sample repeats a channel or a position")
 }
 
-pub fn county_of(agencies: [(Str, Str)]) -> County {
+pub fn layouts_of(agencies: [(Str, Str)]) -> Map<Text, Layout> {
   var all = Map<Text, Layout>()
   for (agency, short) in agencies { all[agency] = layout_of(short) }
-  County.of(all) catch _ { panic("the sample's layouts disagree") }
+  all
+}
+
+pub fn county_of(agencies: [(Str, Str)]) -> County {
+  County.of(layouts_of(agencies)) catch _ { panic("the sample's layouts disagree") }
+}
+
+// Lets pairs that were built at run time be passed where written ones are.
+pub fn borrowed(pairs: [(Text, Text)]) -> List<(Str, Str)> {
+  pairs.map(pair => (pair.0[..], pair.1[..]))
 }
 
 // Returns the shared talkgroups T`first` to T`last`.

@@ -1,14 +1,8 @@
 import clock { FakeRandom }
 import file_details
-import system { FakeDisk }
+import ./fixtures { disk_with_fire }
 
 const valid = "zone A\nchannel B\n"
-
-fn disk_with_fire() -> FakeDisk {
-  var disk = FakeDisk.new()
-  disk.write_file("in/fire.txt", valid)
-  disk
-}
 
 with Fs, Disk, FileInfo, FileControl = disk_with_fire(), Random = FakeRandom.new()
 

@@ -1,15 +1,10 @@
 import clock { FakeRandom }
 import file_details
 import sim
-import system { Disks, FakeDisk, FakeLog }
+import system { Disks, FakeLog }
 import unix { FakeWatch }
+import ./fixtures { disk_with_fire, logged, rows }
 import ./samples { template_text }
-
-fn disk_with_fire() -> FakeDisk {
-  var disk = FakeDisk.new()
-  disk.write_file("in/fire.txt", template_text("Z: a *X"))
-  disk
-}
 
 with Fs, Disk, Disks, FileInfo, FileControl = disk_with_fire(),
   Watch = FakeWatch.new(),
@@ -29,12 +24,6 @@ fn while_watching(staff: concurrent fn() fails io.Error) {
 }
 
 fn save(agency: Str, short: Str) { io.save("in/{agency}.txt", template_text(short)) }
-
-fn rows(agency: Str) -> Text {
-  io.read_text("out/layouts/{agency}.csv").lines()[1..].join(" ")
-}
-
-fn logged(message: Str) -> Int { Log.lines.count(line => line.contains(message)) }
 
 test "a template that's created, edited in place or replaced is picked up" {
   while_watching(() => {
@@ -62,7 +51,7 @@ test "a change that Linux doesn't report is picked up too, whenever it comes" {
     agency = each("fire", "ems")
     Fs.write_file("in/{agency}.txt", template_text(each("Z: b *X", "Z: b *X c")))
     wait(13s)
-    expect io.exists("out/layouts/{agency}.csv") and rows(agency).starts_with("Z,1,b,no Z,2,X,yes")
+    expect rows(agency)?.starts_with("Z,1,b,no Z,2,X,yes") == true
     wait(1m)
     expect logged("rebuilt") == 2
   })
