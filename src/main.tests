@@ -32,6 +32,28 @@ fn watch_for(time: Duration) {
   _ = keeper.wait_for_exit(1s)
 }
 
+// Runs the program once for each of its file operations, and pauses it there while `meanwhile`
+// acts. Each function but `run` gets that operation's number. `check` also gets what `run` and
+// `meanwhile` returned, with none for the last run, which ends before it's paused.
+fn at_each_file_operation<A, B>(
+  prepare: fn(Int),
+  run: concurrent fn() -> A,
+  meanwhile: concurrent fn(Int) -> B,
+  check: fn(Int, A, B?),
+) {
+  for step in 1..1000 {
+    prepare(step)
+    (result, interference) = sim.pause_at_file_operation(step, 1m, run, _ => meanwhile(step))
+    check(step, result, interference)
+    if interference is none {
+      expect step > 20  // So the pauses did fall within a rebuild.
+      return
+    }
+  }
+
+  panic("the pauses never reached the end of a run")
+}
+
 const first_fire = "Interop,1,Staging,no Interop,2,IOP1,yes Interop,3,IOP2,yes"
 
 test "every agency gets a layout, with the shared talkgroups at the same positions" with scenarios {
@@ -94,21 +116,20 @@ test "a template that's saved while it's being read isn't used, and keeps its la
     with scenarios {
   with_county(() => {
     var outcomes = List<Text>()
-    for operation in 1..1000 {
-      save_template("fire", "Interop: Staging *IOP1 *IOP2")
-      _ = run_command(once)
-      save_template("fire", "Interop: Staging *IOP1")
-      (_, save) = sim.pause_at_file_operation(
-        operation,
-        1m,
-        () => run_command(once),
-        _ => { save_template("fire", "Interop: Staging *IOP1 *IOP2 Rehab") },
-      )
-
-      is_reported = report_has("fire (previous layout left in place): the template is still being")
-      outcomes.push("{rows("fire") else ""}{if is_reported { ", reported" } else { "" }}")
-      if save is none { break }
-    }
+    at_each_file_operation(
+      prepare: _ => {
+        save_template("fire", "Interop: Staging *IOP1 *IOP2")
+        _ = run_command(once)
+        save_template("fire", "Interop: Staging *IOP1")
+      },
+      run: () => run_command(once),
+      meanwhile: _ => save_template("fire", "Interop: Staging *IOP1 *IOP2 Rehab"),
+      check: (_, _, _) => {
+        is_reported =
+          report_has("fire (previous layout left in place): the template is still being")
+        outcomes.push("{rows("fire") else ""}{if is_reported { ", reported" } else { "" }}")
+      },
+    )
 
     // The save comes before the reading, then during it, and then after it.
     outcomes.dedup()
@@ -122,21 +143,14 @@ test "a template that's saved while it's being read isn't used, and keeps its la
 
 test "a save is picked up, whatever the watcher is doing just then" with scenarios {
   with_county(() => {
-    for operation in 1..1000 {
-      save_template("fire", "Interop: Was{operation}")
-      ((), save) = sim.pause_at_file_operation(
-        operation,
-        1m,
-        () => watch_for(1s),
-        _ => save_template("fire", "Interop: Now{operation}"),
-      )
-
-      expect rows("fire") == "Interop,1,{if save is none { "Was" } else { "Now" }}{operation},no"
-      if save is none {
-        expect operation > 20  // So the saves did fall within a rebuild.
-        break
-      }
-    }
+    at_each_file_operation(
+      prepare: step => save_template("fire", "Interop: Was{step}"),
+      run: () => watch_for(1s),
+      meanwhile: step => save_template("fire", "Interop: Now{step}"),
+      check: (step, _, save) => {
+        expect rows("fire") == "Interop,1,{if save is none { "Was" } else { "Now" }}{step},no"
+      },
+    )
   })
 }
 
@@ -533,21 +547,19 @@ test "whenever its template is removed, one agency's rebuild doesn't pass withou
     with scenarios {
   with_county(() => {
     var codes = List<Int>()
-    for operation in 1..1000 {
-      save_template("fire", "Interop: Now{operation}")
-      write_file("out/report.txt", "from before")
-      (result, removal) = sim.pause_at_file_operation(
-        operation,
-        1m,
-        () => run_only("fire"),
-        _ => remove_file("in/fire.txt"),
-      )
-
-      expect (result.exit_code == 0) == (rows("fire") == "Interop,1,Now{operation},no")
-      expect (result.exit_code == 2) == report_has("from before")
-      codes.push(result.exit_code)
-      if removal is none { break }
-    }
+    at_each_file_operation(
+      prepare: step => {
+        save_template("fire", "Interop: Now{step}")
+        write_file("out/report.txt", "from before")
+      },
+      run: () => run_only("fire"),
+      meanwhile: _ => remove_file("in/fire.txt"),
+      check: (step, result, _) => {
+        expect (result.exit_code == 0) == (rows("fire") == "Interop,1,Now{step},no")
+        expect (result.exit_code == 2) == report_has("from before")
+        codes.push(result.exit_code)
+      },
+    )
 
     // It goes before the folder is listed, then before it's been read, and then afterward.
     codes.dedup()
@@ -612,28 +624,22 @@ test "a layout's new owner and mode last, whenever in a rebuild they're set" wit
   with_county(() => {
     _ = run_command(once)
     path: Path = "out/layouts/{each("fire", "sheriff")}.csv"
-    for operation in 1..1000 {
-      save_template("fire", "Interop: *IOP1 Now{operation}")
-      mode = if operation % 2 == 0 { 0o640 } else { 0o664 }
-      (result, change) = sim.pause_at_file_operation(
-        operation,
-        1m,
-        () => run_command(once),
-        _ => {
-          file_details.chown(path, operation, operation)
-          file_details.chmod(path, mode)
-        },
-      )
-
-      expect result.exit_code == 0
-      if change is none {
-        expect operation > 20  // So the changes did fall within a rebuild.
-        break
-      }
-
-      found = file_details.metadata(path, follow: false) else panic("the layout is gone")
-      expect (found.user, found.group, found.mode) == (operation, operation, mode)
-    }
+    at_each_file_operation(
+      prepare: step => save_template("fire", "Interop: *IOP1 Now{step}"),
+      run: () => run_command(once),
+      meanwhile: step => {
+        mode = if step % 2 == 0 { 0o640 } else { 0o664 }
+        file_details.chown(path, step, step)
+        file_details.chmod(path, mode)
+        mode
+      },
+      check: (step, result, new_mode) => {
+        expect result.exit_code == 0
+        mode = new_mode else return
+        found = file_details.metadata(path, follow: false) else panic("the layout is gone")
+        expect (found.user, found.group, found.mode) == (step, step, mode)
+      },
+    )
   })
 }
 
@@ -643,25 +649,18 @@ test "a layout that's restored during a rebuild is there afterward, with no temp
     with scenarios {
   with_county(() => {
     _ = run_command(once)
-    for operation in 1..1000 {
-      save_template("fire", "Interop: *IOP1 Now{operation}")
-      (result, restore) = sim.pause_at_file_operation(
-        operation,
-        1m,
-        () => run_command(once),
-        _ => write_file("out/layouts/parks.csv", restored),
-      )
-
-      if restore is none {
-        expect operation > 20  // So the restores did fall within a rebuild.
-        break
-      }
-
-      expect result.exit_code == 0 and read_file("out/layouts/parks.csv") == restored
-      expect run_command(once).exit_code == 0
-      expect report_has("Layouts with no template, left in place:\n  parks\n")
-      remove_file("out/layouts/parks.csv")
-    }
+    at_each_file_operation(
+      prepare: step => save_template("fire", "Interop: *IOP1 Now{step}"),
+      run: () => run_command(once),
+      meanwhile: _ => write_file("out/layouts/parks.csv", restored),
+      check: (_, result, restore) => {
+        if restore is none { return }
+        expect result.exit_code == 0 and read_file("out/layouts/parks.csv") == restored
+        expect run_command(once).exit_code == 0
+        expect report_has("Layouts with no template, left in place:\n  parks\n")
+        remove_file("out/layouts/parks.csv")
+      },
+    )
   })
 }
 
@@ -677,38 +676,31 @@ test "whichever layout is saved, and whenever, it's kept, with .old if the rebui
     is_in_place = each(false, true)
     path: Path = "out/layouts/{agency}.csv"
     var outcomes = List<Text>()
-    for operation in 1..1000 {
-      io.remove_tree("out")
-      save_layout("fire", ["Interop,2,IOP1,yes"])
-      save_layout("roads", ["Roads,1,Plow,no"])
-      save_layout("sheriff", ["Interop,2,IOP1,yes"])
-      save_template("sheriff", "Interop: *IOP1")
-      save_template("ems", "Interop: *IOP1")
-      (result, save) = sim.pause_at_file_operation(
-        operation,
-        1m,
-        () => run_command(once),
-        _ => {
-          if not io.exists("out/layouts") { return false }
-          if is_in_place {
-            file_changes.create(path).add(restored)
-          } else {
-            io.save(path, restored)
-          }
+    at_each_file_operation(
+      prepare: _ => {
+        io.remove_tree("out")
+        save_layout("fire", ["Interop,2,IOP1,yes"])
+        save_layout("roads", ["Roads,1,Plow,no"])
+        save_layout("sheriff", ["Interop,2,IOP1,yes"])
+        save_template("sheriff", "Interop: *IOP1")
+        save_template("ems", "Interop: *IOP1")
+      },
+      run: () => run_command(once),
+      meanwhile: _ => {
+        if not io.exists("out/layouts") { return false }
+        if is_in_place { file_changes.create(path).add(restored) } else { io.save(path, restored) }
+        true
+      },
+      check: (_, result, is_saved) => {
+        if is_saved != true { return }
+        expect result.exit_code == 0 and io.list_names("out") == ["layouts", "report.txt"]
+        kept_as =
+          io.list_names("out/layouts").filter(name => read_file("out/layouts/{name}") == restored)
 
-          true
-        },
-      )
-
-      is_saved = save else break
-      if not is_saved { continue }
-      expect result.exit_code == 0 and io.list_names("out") == ["layouts", "report.txt"]
-      kept_as =
-        io.list_names("out/layouts").filter(name => { read_file("out/layouts/{name}") == restored })
-
-      outcomes.push(kept_as.join(" "))
-      expect result.stderr.contains(".csv.old") == (kept_as == ["{agency}.csv.old"])
-    }
+        outcomes.push(kept_as.join(" "))
+        expect result.stderr.contains(".csv.old") == (kept_as == ["{agency}.csv.old"])
+      },
+    )
 
     // It's saved before the rebuild reads that layout, then before the swap, and then after it. A
     // disk that can't swap has no safe way to put it over the copy of a layout.
