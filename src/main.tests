@@ -2,28 +2,17 @@
 import file_changes
 import file_details
 import io
-import server/scenarios {
-  CommandResult, check_all_or_nothing, check_concurrent, main_host, read_file, remove_file,
-  run_command, start_command, write_file,
-}
-import sim
 import tasks
-import ./fixtures { rows }
-import ./samples { template_text }
-
-const once = "--once in out"
-
-fn with_county(scene: fn()) {
-  scenarios.run(main, autostart: false, () => {
-    save_template("fire", "Interop: Staging *IOP1 *IOP2")
-    save_template("sheriff", "Interop: *IOP2 *IOP1 Car Patrol: Dispatch")
-    scene()
-  })
+import server/scenarios {
+  check_all_or_nothing, check_concurrent, main_host, read_file, remove_file, run_command,
+  start_command, write_file,
 }
-
-fn save_template(agency: Str, short: Str) { write_file("in/{agency}.txt", template_text(short)) }
-
-fn report_has(text: Str) -> Bool { read_file("out/report.txt")?.contains(text) == true }
+import ./fixtures { rows }
+import ./samples { talkgroups, template_text }
+import ./scenes/steps {
+  at_each_file_operation, first_fire, iop_zone, knob, once, report_has, run_only, save_layout,
+  save_template, with_county,
+}
 
 fn watch_for(time: Duration) {
   keeper = start_command("in out")
@@ -32,29 +21,7 @@ fn watch_for(time: Duration) {
   _ = keeper.wait_for_exit(1s)
 }
 
-// Runs the program once for each of its file operations, and pauses it there while `meanwhile`
-// acts. Each function but `run` gets that operation's number. `check` also gets what `run` and
-// `meanwhile` returned, with none for the last run, which ends before it's paused.
-fn at_each_file_operation<A, B>(
-  prepare: fn(Int),
-  run: concurrent fn() -> A,
-  meanwhile: concurrent fn(Int) -> B,
-  check: fn(Int, A, B?),
-) {
-  for step in 1..1000 {
-    prepare(step)
-    (result, interference) = sim.pause_at_file_operation(step, 1m, run, _ => meanwhile(step))
-    check(step, result, interference)
-    if interference is none {
-      expect step > 20  // So the pauses did fall within a rebuild.
-      return
-    }
-  }
-
-  panic("the pauses never reached the end of a run")
-}
-
-const first_fire = "Interop,1,Staging,no Interop,2,IOP1,yes Interop,3,IOP2,yes"
+pub fn with_empty_folders(scene: fn()) { scenarios.run(main, autostart: false, scene) }
 
 test "every agency gets a layout, with the shared talkgroups at the same positions" with scenarios {
   with_county(() => {
@@ -74,7 +41,7 @@ test "an unfittable template is reported and logged, and its layout still binds 
     _ = run_command(once)
     save_template(
       "fire",
-      each("Aid: *IOP1", "Interop: *IOP1 *IOP1", "Interop: {samples.talkgroups(1, 17)}", ""),
+      each("Aid: *IOP1", "Interop: *IOP1 *IOP1", "Interop: {talkgroups(1, 17)}", ""),
     )
     save_template("ems", "Interop: *IOP2 Medic")
     result = run_command(once)
@@ -199,12 +166,6 @@ test "whatever fails, a talkgroup moves in every layout or in none" with scenari
     save_template("sheriff", "Aid: *IOP1 *IOP2")
     check_all_or_nothing(once, ignored_files: ["out/report.txt"])
   })
-}
-
-fn with_empty_folders(scene: fn()) { scenarios.run(main, autostart: false, scene) }
-
-fn save_layout(agency: Str, lines: [Str]) {
-  write_file("out/layouts/{agency}.csv", "zone,position,channel,shared\n{lines.join("\n")}\n")
 }
 
 test "a talkgroup has one position, and keeps it, however its name is spaced" with scenarios {
@@ -342,12 +303,6 @@ fn save_sheriff(calling: Str, iop: Str = "shared") {
   )
 }
 
-// Returns the positions and names in a layout that has one zone.
-fn knob(agency: Str) -> Text? {
-  text = try read_file("out/layouts/{agency}.csv")
-  text.lines()[1..].map(line => line.split(',').list()[1..3].join(" ")).join(", ")
-}
-
 test "fixed channels are placed, moved together, made room for and defended" with scenarios {
   with_empty_folders(() => {
     save_fire("at 9 shared")
@@ -411,8 +366,6 @@ test "a talkgroup can't be fixed away from where a layout with no template has i
     expect rows("fire") is none and rows("parks") == "Interop,3,IOP 1,yes"
   })
 }
-
-fn run_only(agency: Str) -> CommandResult { run_command("--once --only {agency} in out") }
 
 test "each agency's edits wait for a rebuild that covers it" with scenarios {
   with_empty_folders(() => {
@@ -567,17 +520,8 @@ test "whenever its template is removed, one agency's rebuild doesn't pass withou
   })
 }
 
-// Lists IOP 1 to IOP `count`. If there's a `first` position, they're fixed in a row from there.
-fn iop_zone(zone: Str, count: Int, first: Int? = none) -> Text {
-  lines = List.filled_by(count, offset => {
-    start = if first is some(position) { "at {position + offset} " } else { "" }
-    "  {start}shared IOP {offset + 1}\n"
-  })
-
-  "zone {zone}\n{lines.join("")}"
-}
-
 const agreeing: [Str] = ["ems", "fire", "sheriff"]
+
 const four_iops = "Interop,1,IOP 1,yes Interop,2,IOP 2,yes Interop,3,IOP 3,yes Interop,4,IOP 4,yes"
 
 test "three agencies that agree beat two different typos" with scenarios {
