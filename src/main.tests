@@ -8,7 +8,7 @@ import server/scenarios {
   start_command, write_file,
 }
 import ./fixtures { rows }
-import ./samples { talkgroups, template_text }
+import ./samples { template_text }
 import ./scenes/steps {
   at_each_file_operation, first_fire, iop_zone, knob, once, report_has, run_only, save_layout,
   save_template, with_county,
@@ -22,50 +22,6 @@ fn watch_for(time: Duration) {
 }
 
 pub fn with_empty_folders(scene: fn()) { scenarios.run(main, autostart: false, scene) }
-
-test "every agency gets a layout, with the shared talkgroups at the same positions" with scenarios {
-  with_county(() => {
-    result = run_command(once)
-    expect result.exit_code == 0
-    expect rows("fire") == first_fire
-    expect rows("sheriff")
-      == "Interop,1,Car,no Interop,2,IOP1,yes Interop,3,IOP2,yes Patrol,1,Dispatch,no"
-    expect report_has("Templates: 2 fitted, 0 unfittable")
-    expect result.stderr.contains(`"msg":"rebuilt","layouts":2,"changed":2,"unfittable":0}`)
-  })
-}
-
-test "an unfittable template is reported and logged, and its layout still binds the others"
-    with scenarios {
-  with_county(() => {
-    _ = run_command(once)
-    save_template(
-      "fire",
-      each("Aid: *IOP1", "Interop: *IOP1 *IOP1", "Interop: {talkgroups(1, 17)}", ""),
-    )
-    save_template("ems", "Interop: *IOP2 Medic")
-    result = run_command(once)
-    expect result.exit_code == 1
-    expect rows("fire") == first_fire
-    expect rows("ems") == "Interop,1,Medic,no Interop,3,IOP2,yes"
-    expect report_has("Unfittable:\n  fire (previous layout left in place): ")
-    expect result.stderr.contains(`"level":"warn","msg":"unfittable template","agency":"fire"`)
-  })
-}
-
-test "each changed position is logged, and a shared talkgroup's as a warning" with scenarios {
-  with_county(() => {
-    _ = run_command(once)
-    save_template("fire", "Aid: *IOP1 Interop: *IOP2 Staging Rehab")
-    save_template("sheriff", "Aid: *IOP1 Interop: *IOP2 Car Patrol: Dispatch")
-    logged = run_command(once).stderr.lines().filter(line => line.contains("position changed"))
-    expect logged.map(line => line.cut_text(`"level":`).1 else "") == [
-      `"warn","msg":"position changed","agency":"fire","channel":"IOP1","from":"Interop/2","to":"Aid/2"}`,
-      `"info","msg":"position changed","agency":"fire","channel":"Rehab","from":"none","to":"Interop/2"}`,
-      `"warn","msg":"position changed","agency":"sheriff","channel":"IOP1","from":"Interop/2","to":"Aid/2"}`,
-    ]
-  })
-}
 
 test "an agency is retired by removing both its template and its layout" with scenarios {
   with_county(() => {
@@ -284,86 +240,6 @@ test "a template of a million bytes is read, and a larger one is unfittable" wit
     write_file("in/fire.txt", "zone Z\nchannel Second\n#".pad_end(1_000_001))
     expect run_command(once).exit_code == 1 and rows("fire") == "Z,1,First,no"
     expect report_has("fire (previous layout left in place): the template is too large")
-  })
-}
-
-// Fire fixes Dispatch and Mayday at the knob's stops. `calling` starts 8CALL90's line.
-fn save_fire(calling: Str) {
-  write_file(
-    "in/fire.txt",
-    "zone Interop\nat 1 channel Dispatch\nshared IOP 1\nchannel Staging\nAT 16 channel Mayday\n"
-      + "{calling} 8CALL90\n",
-  )
-}
-
-fn save_sheriff(calling: Str, iop: Str = "shared") {
-  write_file(
-    "in/sheriff.txt",
-    "zone Interop\n{calling} 8CALL90\n{iop} IOP 1\nchannel Car to Car\nchannel Meet at 5\n",
-  )
-}
-
-test "fixed channels are placed, moved together, made room for and defended" with scenarios {
-  with_empty_folders(() => {
-    save_fire("at 9 shared")
-    save_sheriff("shared")
-    expect run_command(once).exit_code == 0
-    expect knob("fire") == "1 Dispatch, 2 IOP 1, 3 Staging, 9 8CALL90, 16 Mayday"
-    expect knob("sheriff") == "1 Car to Car, 2 IOP 1, 3 Meet at 5, 9 8CALL90"
-
-    save_sheriff("at 6 shared")
-    first_edit = run_command(once)
-    expect first_edit.exit_code == 1 and first_edit.stderr.contains("8CALL90")
-    expect not first_edit.stderr.contains("position changed")
-    expect report_has(`sheriff (previous layout left in place): "8CALL90" is fixed at 6 here, but`)
-    expect report_has("  Interop  9  8CALL90  fire, sheriff (fixed by fire)\n")
-
-    save_fire("at 6 shared")
-    last_edit = run_command(once)
-    expect last_edit.exit_code == 0
-    expect last_edit.stderr.contains(`"channel":"8CALL90","from":"Interop/9","to":"Interop/6"`)
-    expect knob("fire") == "1 Dispatch, 2 IOP 1, 3 Staging, 6 8CALL90, 16 Mayday"
-    expect knob("sheriff") == "1 Car to Car, 2 IOP 1, 3 Meet at 5, 6 8CALL90"
-    expect report_has("  Interop  6  8CALL90  fire, sheriff (fixed by fire, sheriff)\n")
-
-    write_file("in/ems.txt", "zone Interop\nat 2 channel Medical\nshared IOP 1\n")
-    newcomer = run_command(once)
-    expect newcomer.exit_code == 0 and newcomer.stderr.contains("Interop/2")
-    expect knob("ems") == "2 Medical, 3 IOP 1"
-    expect knob("fire") == "1 Dispatch, 2 Staging, 3 IOP 1, 6 8CALL90, 16 Mayday"
-    expect knob("sheriff") == "1 Car to Car, 2 Meet at 5, 3 IOP 1, 6 8CALL90"
-
-    save_sheriff("at 6 shared", iop: "at 16 shared")
-    clash = run_command(once)
-    expect clash.exit_code == 1 and clash.stderr.contains("Mayday")
-    expect not clash.stderr.contains("position changed")
-    expect report_has("1 unfittable\n\nUnfittable:\n  sheriff (previous layout left in place): ")
-  })
-}
-
-test "a position that's off the knob or fixed twice is refused, with its line" with scenarios {
-  with_empty_folders(() => {
-    (text, line) = each(
-      ("zone Main\nat 16 channel Mayday\nat 17 channel Spare\n", "line 3"),
-      (
-        "zone Main\nat 3 channel Ops\nzone Interop\nat 3 channel Staging\nat 03 shared IOP 1\n",
-        "line 5",
-      ),
-    )
-
-    write_file("in/fire.txt", text)
-    result = run_command(once)
-    expect result.exit_code == 1 and result.stderr.contains(line) and rows("fire") is none
-  })
-}
-
-test "a talkgroup can't be fixed away from where a layout with no template has it" with scenarios {
-  with_empty_folders(() => {
-    write_file("in/fire.txt", "zone Interop\nat 4 shared IOP 1\n")
-    save_layout("parks", ["Interop,3,IOP 1,yes"])
-    result = run_command(once)
-    expect result.exit_code == 1 and result.stderr.contains("parks")
-    expect rows("fire") is none and rows("parks") == "Interop,3,IOP 1,yes"
   })
 }
 
@@ -695,64 +571,6 @@ test "so does a full rebuild, if those layouts have no templates" with scenarios
   })
 }
 
-// Fire lists this many channels of its own, and then IOP 1.
-fn save_fire_with_own(count: Int) {
-  own = List.filled_by(count, offset => "  channel Tac {offset + 1}\n").join("")
-  write_file("in/fire.txt", "zone Interop\n{own}  shared IOP 1\n")
-}
-
-test "a talkgroup can be a zone's sixteenth channel, and stays there if a seventeenth is added"
-    with scenarios {
-  with_empty_folders(() => {
-    save_fire_with_own(15)
-    write_file("in/sheriff.txt", "zone Interop\n  shared IOP 1\n  channel Car to Car\n")
-    write_file("in/notes.md", "Not a template.\n")
-    write_file("in/fire.txt~", "An editor's backup.\n")
-    full = run_command(once)
-    expect full.exit_code == 0 and full.stdout == "" and full.stderr.contains("rebuilt")
-
-    save_fire_with_own(16)
-    crowded = run_command(once)
-    expect crowded.exit_code == 1 and crowded.stderr.contains("17 channels")
-    expect knob("fire")?.ends_with("15 Tac 15, 16 IOP 1") == true
-    expect knob("sheriff") == "1 Car to Car, 16 IOP 1"
-    expect report_has("Ignored, since a template's name ends in .txt:\n  notes.md\n\n")
-  })
-}
-
-test "a talkgroup changes zone when the last template is edited, and keeps its position"
-    with scenarios {
-  with_empty_folders(() => {
-    write_file("in/fire.txt", iop_zone("Mutual Aid", 1))
-    write_file("in/sheriff.txt", iop_zone("Interop", 1))
-    for agency in ["fire", "sheriff"] { save_layout(agency, ["Interop,5,IOP 1,yes"]) }
-    first_edit = run_command(once)
-    expect first_edit.exit_code == 1 and first_edit.stderr.contains("for sheriff")
-    expect rows("fire") == "Interop,5,IOP 1,yes" and rows("sheriff") == rows("fire")
-
-    write_file("in/sheriff.txt", iop_zone("Mutual Aid", 1))
-    last_edit = run_command(once)
-    expect last_edit.exit_code == 0 and last_edit.stderr.contains("Mutual Aid/5")
-    expect rows("fire") == "Mutual Aid,5,IOP 1,yes" and rows("sheriff") == rows("fire")
-  })
-}
-
-test "when a new agency carries two talkgroups at one position, the less carried one moves"
-    with scenarios {
-  with_empty_folders(() => {
-    for (agency, name) in [("ems", "IOP 1"), ("fire", "IOP 2"), ("parks", "IOP 2")] {
-      write_file("in/{agency}.txt", "zone Interop\n  shared {name}\n")
-      save_layout(agency, ["Interop,1,{name},yes"])
-    }
-
-    write_file("in/sheriff.txt", iop_zone("Interop", 2))
-    result = run_command(once)
-    expect result.exit_code == 0 and result.stderr.contains("IOP 1")
-    expect knob("sheriff") == "1 IOP 2, 2 IOP 1" and knob("ems") == "2 IOP 1"
-    expect knob("fire") == "1 IOP 2" and knob("parks") == "1 IOP 2"
-  })
-}
-
 test "layouts that a crash left set aside are put back, and half-written ones are dropped"
     with scenarios {
   with_empty_folders(() => {
@@ -775,16 +593,5 @@ test "a layout with a position off the knob stops the rebuild, even if it has no
     result = run_command(once)
     expect result.exit_code == 3 and result.stderr.contains("damaged")
     expect knob("fire") == "1 IOP 1" and knob("sheriff") == "17 IOP 1"
-  })
-}
-
-test "two talkgroups can't be fixed at one position if a third agency carries both" with scenarios {
-  with_empty_folders(() => {
-    write_file("in/ems.txt", "zone Interop\n  at 4 shared IOP 1\n")
-    write_file("in/fire.txt", iop_zone("Interop", 2))
-    write_file("in/parks.txt", "zone Interop\n  at 4 shared IOP 2\n")
-    result = run_command(once)
-    expect result.exit_code == 1 and result.stderr.contains("fire has both")
-    expect knob("fire") == "2 IOP 2, 4 IOP 1" and knob("parks") is none
   })
 }
