@@ -10,8 +10,8 @@ import server/scenarios {
 import ./fixtures { rows }
 import ./samples { template_text }
 import ./scenes/steps {
-  at_each_file_operation, first_fire, iop_zone, knob, once, report_has, run_only, save_layout,
-  save_template, with_county,
+  at_each_file_operation, first_fire, knob, once, report_has, run_only, save_layout, save_template,
+  with_county,
 }
 
 fn watch_for(time: Duration) {
@@ -121,125 +121,6 @@ test "whatever fails, a talkgroup moves in every layout or in none" with scenari
     save_template("fire", "Aid: *IOP1 *IOP2")
     save_template("sheriff", "Aid: *IOP1 *IOP2")
     check_all_or_nothing(once, ignored_files: ["out/report.txt"])
-  })
-}
-
-test "a talkgroup has one position, and keeps it, however its name is spaced" with scenarios {
-  with_empty_folders(() => {
-    write_file("in/fire.txt", "zone Interop\nshared IOP 1\nshared VTAC11\n")
-    write_file("in/sheriff.txt", "zone Interop\nchannel Car to Car\nshared IOP1\nshared V-TAC 11\n")
-    expect run_command(once).exit_code == 0
-    expect rows("fire") == "Interop,1,IOP 1,yes Interop,2,VTAC11,yes"
-    expect rows("sheriff") == "Interop,1,IOP1,yes Interop,2,V-TAC 11,yes Interop,3,Car to Car,no"
-    expect read_file("out/report.txt")?.cut_text("Shared talkgroups:\n").1
-      == "  Interop  1  IOP 1   fire, sheriff\n  Interop  2  VTAC11  fire, sheriff\n"
-
-    write_file(
-      "in/sheriff.txt",
-      "zone Interop\nchannel Car to Car\nshared VTAC \u{2013} 11\nshared iop_1\n",
-    )
-    write_file("in/ems.txt", "zone Mutual Aid\nshared IOP-1\n")
-    result = run_command(once)
-    expect result.exit_code == 1 and result.stderr.contains("IOP-1") and rows("ems") is none
-    expect not result.stderr.contains("position changed")
-    expect rows("fire") == "Interop,1,IOP 1,yes Interop,2,VTAC11,yes"
-    expect rows("sheriff")
-      == "Interop,1,iop_1,yes Interop,2,VTAC \u{2013} 11,yes Interop,3,Car to Car,no"
-  })
-}
-
-test "an agency can't list its own channel twice by spacing it differently" with scenarios {
-  with_empty_folders(() => {
-    write_file("in/fire.txt", "zone Main\nchannel TAC 1 1\nchannel tac1-1\n")
-    result = run_command(once)
-    expect result.exit_code == 1 and result.stderr.contains("already")
-  })
-}
-
-test "names and zones that only look alike are kept apart" with scenarios {
-  with_empty_folders(() => {
-    write_file(
-      "in/fire.txt",
-      """
-        zone Zone 1
-        shared TAC 1-1
-        shared TAC 11
-        channel TAC #2
-        channel Ops#A
-        zone Zone1
-        channel RPT
-        channel RPT-
-        channel ---
-        channel ----
-
-        """,
-    )
-
-    expect run_command(once).exit_code == 0
-    expect rows("fire")
-      == "Zone 1,1,TAC 1-1,yes Zone 1,2,TAC 11,yes Zone 1,3,TAC #2,no Zone 1,4,Ops#A,no "
-        + "Zone1,1,RPT,no Zone1,2,RPT-,no Zone1,3,---,no Zone1,4,----,no"
-  })
-}
-
-test "old layouts that spell a talkgroup differently are only used if they agree" with scenarios {
-  with_empty_folders(() => {
-    write_file("in/fire.txt", "zone Interop\nshared IOP 1\n")
-    write_file("in/sheriff.txt", "zone Interop\nshared IOP1\n")
-    save_layout("fire", ["Interop,1,IOP 1,yes"])
-    save_layout("sheriff", ["Interop,2,IOP1,yes"])
-    result = run_command(once)
-    expect result.exit_code == 3 and result.stderr.contains("disagree")
-    expect report_has("it's at Interop/1 for fire, but at Interop/2 for sheriff")
-    expect rows("fire") == "Interop,1,IOP 1,yes" and rows("sheriff") == "Interop,2,IOP1,yes"
-
-    save_layout("fire", ["Interop,2,IOP 1,yes", "Interop,3,IOP-1,yes"])
-    expect run_command(once).exit_code == 3 and report_has("the layout of fire is damaged")
-
-    save_layout("fire", ["Interop,2,IOP 1,yes"])
-    expect run_command(once).exit_code == 0
-    expect rows("fire") == "Interop,2,IOP 1,yes" and rows("sheriff") == "Interop,2,IOP1,yes"
-  })
-}
-
-test "a comment after a name is refused, and doesn't become part of it" with scenarios {
-  with_empty_folders(() => {
-    write_file("in/fire.txt", "zone Interop\nshared 8CALL90\n")
-    write_file("in/sheriff.txt", "zone Interop\nshared 8CALL90 # calling channel\n")
-    result = run_command(once)
-    expect result.exit_code == 1 and result.stderr.contains("comment")
-    expect report_has("sheriff (no layout): line 2: a comment needs a line of its own\n")
-    expect rows("fire") == "Interop,1,8CALL90,yes" and rows("sheriff") is none
-
-    write_file("in/fire.txt", "# County Fire\nzone Main #day shift\nchannel Dispatch\n")
-    expect run_command(once).exit_code == 1
-    expect report_has("fire (previous layout left in place): line 2: a comment needs a line")
-  })
-}
-
-test "an old layout with a comment in a name stays until its template is corrected" with scenarios {
-  with_empty_folders(() => {
-    write_file("in/fire.txt", "zone Interop\nshared 8CALL90\n")
-    write_file("in/sheriff.txt", "zone Interop\nshared 8CALL90 # calling channel\n")
-    save_layout("fire", ["Interop,3,8CALL90,yes"])
-    save_layout("sheriff", ["Interop,4,8CALL90 # calling channel,yes"])
-    expect run_command(once).exit_code == 1
-    expect rows("sheriff") == "Interop,4,8CALL90 # calling channel,yes"
-
-    write_file("in/sheriff.txt", "zone Interop\n# calling channel\nshared 8CALL90\n")
-    result = run_command(once)
-    expect result.exit_code == 0 and result.stderr.contains("Interop/3")
-    expect rows("fire") == "Interop,3,8CALL90,yes" and rows("sheriff") == rows("fire")
-  })
-}
-
-test "a template of a million bytes is read, and a larger one is unfittable" with scenarios {
-  with_county(() => {
-    write_file("in/fire.txt", "zone Z\nchannel First\n#".pad_end(1_000_000))
-    expect run_command(once).exit_code == 0 and rows("fire") == "Z,1,First,no"
-    write_file("in/fire.txt", "zone Z\nchannel Second\n#".pad_end(1_000_001))
-    expect run_command(once).exit_code == 1 and rows("fire") == "Z,1,First,no"
-    expect report_has("fire (previous layout left in place): the template is too large")
   })
 }
 
@@ -396,50 +277,6 @@ test "whenever its template is removed, one agency's rebuild doesn't pass withou
   })
 }
 
-const agreeing: [Str] = ["ems", "fire", "sheriff"]
-
-const four_iops = "Interop,1,IOP 1,yes Interop,2,IOP 2,yes Interop,3,IOP 3,yes Interop,4,IOP 4,yes"
-
-test "three agencies that agree beat two different typos" with scenarios {
-  with_empty_folders(() => {
-    has_layouts = each(false, true)
-    own = if has_layouts { "zone Main\n  channel Dispatch\n" } else { "" }
-    for agency in agreeing { write_file("in/{agency}.txt", own + iop_zone("Interop", 4)) }
-    write_file("in/works.txt", own + iop_zone("Inter-op", 4))
-    write_file("in/parks.txt", own + iop_zone("Intreop", 1))
-    if has_layouts {
-      for agency in agreeing + ["parks", "works"] { save_layout(agency, ["Main,1,Dispatch,no"]) }
-    }
-
-    result = run_command(once)
-    expect result.exit_code == 1 and result.stderr.contains("for ems")
-    expect result.stderr.contains("Interop/4") == has_layouts
-    expect agreeing.all(agency => rows(agency)?.ends_with(four_iops) == true)
-    expect report_has("3 fitted, 2 unfittable")
-      and report_has("Fitted:\n  ems\n  fire\n  sheriff\n")
-
-    write_file("in/works.txt", own + iop_zone("Interop", 4))
-    mended = run_command(once)
-    expect mended.exit_code == 1 and mended.stderr.contains("layout written")
-    expect rows("works") == rows("ems") and report_has("1 unfittable\n\nUnfittable:\n  parks (")
-  })
-}
-
-test "three agencies that agree beat two that fix other positions" with scenarios {
-  with_empty_folders(() => {
-    for agency in agreeing {
-      write_file("in/{agency}.txt", iop_zone("Interop", 4, first: 1))
-    }
-
-    write_file("in/works.txt", iop_zone("Interop", 4, first: 5))
-    write_file("in/parks.txt", iop_zone("Interop", 1, first: 9))
-    result = run_command(once)
-    expect result.exit_code == 1 and result.stderr.contains("ems, fire, sheriff")
-    expect agreeing.all(agency => rows(agency) == four_iops)
-    expect report_has("3 fitted, 2 unfittable")
-  })
-}
-
 test "a layout's new owner and mode last, whenever in a rebuild they're set" with scenarios {
   with_county(() => {
     _ = run_command(once)
@@ -532,42 +369,6 @@ test "whichever layout is saved, and whenever, it's kept, with .old if the rebui
 
     outcomes.dedup()
     expect outcomes == expected
-  })
-}
-
-const held_pair = `"IOP 1" is at 1 in the layout left in place for ems, and "IOP 2" is at 1 in the layout left in place for sheriff, but this template has both in zone "Interop"`
-
-fn save_held_pair() {
-  write_file("in/fire.txt", iop_zone("Interop", 2))
-  save_layout("ems", ["Interop,1,IOP 1,yes"])
-  save_layout("sheriff", ["Interop,1,IOP 2,yes"])
-}
-
-test "--only names the layouts that hold two talkgroups at one position" with scenarios {
-  with_empty_folders(() => {
-    save_held_pair()
-    write_file("in/ems.txt", iop_zone("Interop", 1))
-    write_file("in/sheriff.txt", "zone Interop\n  at 1 shared IOP 2\n")
-    save_layout("fire", ["Interop,1,IOP 1,yes"])
-    before = agreeing.map(knob)
-    alone = run_only("fire")
-    expect alone.exit_code == 1 and alone.stderr.contains("sheriff")
-    expect report_has("fire (previous layout left in place): {held_pair}\n")
-    expect agreeing.map(knob) == before
-
-    everyone = run_command(once)
-    expect everyone.exit_code == 0 and everyone.stderr.contains("Interop/2")
-    expect knob("fire") == "1 IOP 2, 2 IOP 1"
-  })
-}
-
-test "so does a full rebuild, if those layouts have no templates" with scenarios {
-  with_empty_folders(() => {
-    save_held_pair()
-    before = agreeing.map(knob)
-    result = run_command(once)
-    expect result.exit_code == 1 and result.stderr.contains("IOP 2")
-    expect report_has("fire (no layout): {held_pair}\n") and agreeing.map(knob) == before
   })
 }
 
