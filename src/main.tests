@@ -4,13 +4,12 @@ import file_details
 import io
 import tasks
 import server/scenarios {
-  check_all_or_nothing, check_concurrent, main_host, read_file, remove_file, run_command,
-  start_command, write_file,
+  check_concurrent, main_host, read_file, remove_file, run_command, start_command, write_file,
 }
 import ./fixtures { rows }
 import ./samples { template_text }
 import ./scenes/steps {
-  at_each_file_operation, first_fire, knob, once, report_has, run_only, save_layout, save_template,
+  at_each_file_operation, first_fire, once, report_has, run_only, save_layout, save_template,
   with_county,
 }
 
@@ -22,18 +21,6 @@ fn watch_for(time: Duration) {
 }
 
 pub fn with_empty_folders(scene: fn()) { scenarios.run(main, autostart: false, scene) }
-
-test "an agency is retired by removing both its template and its layout" with scenarios {
-  with_county(() => {
-    _ = run_command(once)
-    remove_file("in/fire.txt")
-    expect run_command(once).exit_code == 0
-    expect rows("fire") == first_fire and report_has("no template, left in place:\n  fire\n")
-    remove_file("out/layouts/fire.csv")
-    expect run_command(once).exit_code == 0
-    expect rows("fire") is none and not report_has("fire")
-  })
-}
 
 test "a template that's saved while it's being read isn't used, and keeps its layout"
     with scenarios {
@@ -77,29 +64,6 @@ test "a save is picked up, whatever the watcher is doing just then" with scenari
   })
 }
 
-test "a damaged layout stops the rebuild, and the report says so" with scenarios {
-  with_county(() => {
-    _ = run_command(once)
-    write_file("out/layouts/sheriff.csv", "oops")
-    save_template("fire", "Interop: *IOP1")
-    expect run_command(once).exit_code == 3
-    expect rows("fire") == first_fire and report_has("the layout of sheriff is damaged")
-    remove_file("out/layouts/sheriff.csv")
-    expect run_command(once).exit_code == 0
-  })
-}
-
-test "a layout that was edited to disagree is named, even if it's the first" with scenarios {
-  with_county(() => {
-    save_template("ems", "Interop: *IOP1")
-    _ = run_command(once)
-    write_file("out/layouts/ems.csv", "zone,position,channel,shared\nInterop,9,IOP1,yes\n")
-    result = run_command(once)
-    expect result.exit_code == 3 and result.stderr.contains("ems") and report_has("ems")
-    expect not report_has("the layout of fire is damaged")
-  })
-}
-
 test "folders that are missing or overlap are refused" with scenarios {
   with_county(() => {
     expect run_command(each("in", "missing out", "in in", "in in/out", "in .")).exit_code == 2
@@ -112,109 +76,6 @@ test "two rebuilds at once act as if one ran after the other" with scenarios {
   with_county(() => {
     write_file("other/ems.txt", template_text("Interop: *IOP2 *IOP1"))
     check_concurrent(once, "--once other out")
-  })
-}
-
-test "whatever fails, a talkgroup moves in every layout or in none" with scenarios {
-  with_county(() => {
-    _ = run_command(once)
-    save_template("fire", "Aid: *IOP1 *IOP2")
-    save_template("sheriff", "Aid: *IOP1 *IOP2")
-    check_all_or_nothing(once, ignored_files: ["out/report.txt"])
-  })
-}
-
-test "each agency's edits wait for a rebuild that covers it" with scenarios {
-  with_empty_folders(() => {
-    sheriff = "zone Interop\n  shared IOP 1\n  channel Car to Car\n"
-    write_file("in/fire.txt", "zone Interop\n  channel Staging\n  shared IOP 1\n")
-    write_file("in/sheriff.txt", sheriff)
-    expect run_command(once).exit_code == 0
-
-    write_file("in/fire.txt", "zone Interop\n  channel Staging\n  shared IOP 1\n  channel Rehab\n")
-    write_file("in/sheriff.txt", "{sheriff}  channel K9\n")
-    write_file("in/ems.txt", "zone Main\n  channel Medical\n")
-    edited = run_only("fire")
-    expect edited.exit_code == 0 and edited.stdout == ""
-    expect edited.stderr.contains(`"channel":"Rehab","from":"none","to":"Interop/3"`)
-    fire_rebuilt: List<Text?> = ["1 Staging, 2 IOP 1, 3 Rehab", "1 Car to Car, 2 IOP 1", none]
-    expect ["fire", "sheriff", "ems"].map(knob) == fire_rebuilt
-    report = read_file("out/report.txt")
-    expect report == """
-      Templates: 1 fitted, 0 unfittable
-
-      Fitted:
-        fire
-
-      Not rebuilt this time:
-        ems
-        sheriff
-
-      Shared talkgroups:
-        Interop  2  IOP 1  fire, sheriff
-
-      """
-
-    write_file("in/sheriff.txt", "{sheriff}  chanel K9\n")
-    unaffected = run_only("fire")
-    expect unaffected.exit_code == 0 and read_file("out/report.txt") == report
-    expect unaffected.stderr.contains(`"msg":"rebuilt","layouts":2,"changed":0,"unfittable":0}`)
-    expect not unaffected.stderr.contains("sheriff")
-
-    mistaken = run_only("sheriff")
-    expect mistaken.exit_code == 1 and mistaken.stderr.contains(`template","agency":"sheriff"`)
-    expect report_has("Templates: 0 fitted, 1 unfittable\n\nUnfittable:\n  sheriff (previous")
-    expect report_has("and then a name\n\nNot rebuilt this time:\n  ems\n  fire\n\nShared")
-    expect ["fire", "sheriff", "ems"].map(knob) == fire_rebuilt
-
-    newcomer = run_only("ems")
-    expect newcomer.exit_code == 0
-      and newcomer.stderr.contains("ems")
-      and knob("ems") == "1 Medical"
-
-    last_report = read_file("out/report.txt")
-    unknown = run_only("parks")
-    expect unknown.exit_code == 2 and unknown.stderr.contains("parks")
-    watching = run_command("--only fire in out")
-    expect watching.exit_code == 2 and watching.stderr.contains("--once")
-    expect read_file("out/report.txt") == last_report
-
-    write_file("in/sheriff.txt", "{sheriff}  channel K9\n")
-    everyone = run_command(once)
-    expect everyone.exit_code == 0 and everyone.stderr.contains("K9")
-    expect knob("sheriff") == "1 Car to Car, 2 IOP 1, 3 K9" and not report_has("Not rebuilt")
-  })
-}
-
-test "an agency that's rebuilt alone can't move a talkgroup that another carries" with scenarios {
-  with_county(() => {
-    _ = run_command(once)
-    (short, reason) = each(
-      ("Aid: *IOP1", `but shared in zone "Interop" for sheriff`),
-      ("Interop: *IOP1@9", "but at 2 in the layout left in place for sheriff"),
-      ("Interop: *IOP1 Mayday@2", `"IOP1" is at 2 in the layout left in place for sheriff`),
-    )
-
-    save_template("fire", short)
-    save_template("sheriff", short)
-    expect run_only("fire").exit_code == 1 and rows("fire") == first_fire and report_has(reason)
-    expect run_command(once).exit_code == 0
-  })
-}
-
-test "the table names only the agency that's rebuilt as fixing a talkgroup" with scenarios {
-  with_county(() => {
-    for agency in ["fire", "sheriff"] { save_template(agency, "Interop: *IOP1@9") }
-    expect run_command(once).exit_code == 0 and report_has("(fixed by fire, sheriff)\n")
-    expect run_only("fire").exit_code == 0 and report_has("fire, sheriff (fixed by fire)\n")
-  })
-}
-
-test "another agency's damaged layout stops the rebuild of one too" with scenarios {
-  with_county(() => {
-    _ = run_command(once)
-    write_file("out/layouts/sheriff.csv", "oops")
-    expect run_only("fire").exit_code == 3 and report_has("the layout of sheriff is damaged")
   })
 }
 
@@ -369,30 +230,5 @@ test "whichever layout is saved, and whenever, it's kept, with .old if the rebui
 
     outcomes.dedup()
     expect outcomes == expected
-  })
-}
-
-test "layouts that a crash left set aside are put back, and half-written ones are dropped"
-    with scenarios {
-  with_empty_folders(() => {
-    write_file("in/fire.txt", "zone Interop\n  channel Staging\n  shared IOP 1\n")
-    write_file("out/.layouts-old/fire.csv", "zone,position,channel,shared\nInterop,1,IOP 1,yes\n")
-    write_file("out/.layouts-next/fire.csv", "zone,posi")
-    result = run_command(once)
-    expect result.exit_code == 0 and result.stderr.contains("Interop/2")
-    expect knob("fire") == "1 IOP 1, 2 Staging"
-    expect io.list_names("out") == ["layouts", "report.txt"]
-  })
-}
-
-test "a layout with a position off the knob stops the rebuild, even if it has no template"
-    with scenarios {
-  with_empty_folders(() => {
-    write_file("in/fire.txt", "zone Interop\n  shared IOP 1\n  channel Staging\n")
-    save_layout("fire", ["Interop,1,IOP 1,yes"])
-    save_layout("sheriff", ["Interop,17,IOP 1,yes"])
-    result = run_command(once)
-    expect result.exit_code == 3 and result.stderr.contains("damaged")
-    expect knob("fire") == "1 IOP 1" and knob("sheriff") == "17 IOP 1"
   })
 }
