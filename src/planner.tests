@@ -1,5 +1,4 @@
 import random
-import ./clashes
 import ./samples { borrowed, county_of, layout_of, talkgroups, template_text, templates_of }
 import ./small_county { Entry, Staff }
 
@@ -106,7 +105,7 @@ test "the rules hold through any run of edits" (seed: u32) {
 }
 
 // Plans ten rebuilds of a small county, each after several edits.
-fn each_rebuild(seed: u32, with_fixed: Bool, check: fn(Staff, County, Plan)) {
+pub fn each_rebuild(seed: u32, with_fixed: Bool, check: fn(Staff, County, Plan)) {
   var rng = random.new(seed), staff = Staff {}, county = small_county.at_first()
   for _ in 0..10 {
     staff.make_edits(edit rng)
@@ -179,46 +178,6 @@ test "once a template has fitted, no other agency's edit moves what it fixes" (s
 
     earlier = current
     earlier.retain((agency, _) => not made.refusals.has(agency))
-  })
-}
-
-fn check_clashes(staff: Staff, previous: County, made: Plan) {
-  fitted = staff.drafts.keys().filter(agency => not made.refusals.has(agency))
-  by_agency = clashes.find_all(staff.all_templates(), made)
-  for agency, _ in made.refusals {
-    found = by_agency.get(agency)
-    is_direct = staff.has_direct_clash(fitted + [agency], previous)
-    expect (found is not none) == (is_direct or staff.has_held_pair(agency, fitted, previous))
-    some(:two_channels(clashes.Pair { first, second, zone, carrier })) = found else {
-      expect (found is not none) == is_direct
-      continue
-    }
-
-    expect is_direct == not (first.fixed_by.is_empty() and second.fixed_by.is_empty())
-    if is_direct { continue }
-
-    // All that the reason says of the pair is true.
-    expect carrier == agency and first.name != second.name and first.position == second.position
-    for pin in [first, second] {
-      channel = Channel(pin.name, zone, is_shared: true)
-      expect staff.drafts[agency].template().channels.has(channel) and not pin.kept_by.is_empty()
-      for holder in pin.kept_by {
-        expect holder != agency and not fitted.has(holder)
-        expect previous.layouts[holder].slots.has(Slot { channel, position: pin.position })
-      }
-    }
-  }
-}
-
-test "a refusal names a direct clash, or else a held pair, just if there is one" (seed: u32) {
-  each_rebuild(seed, with_fixed: each(false, true), (staff, previous, made) => {
-    check_clashes(staff, previous, made)
-
-    // With --only, every other layout is left in place.
-    for agency, draft in staff.drafts {
-      alone = Staff { drafts: Map.of_pairs([(agency, draft)]) }
-      check_clashes(alone, previous, plan(alone.all_templates(), previous))
-    }
   })
 }
 
