@@ -7,7 +7,7 @@ fn refused(agencies: [(Str, Str)], previous: [(Str, Str)] = []) -> Text {
 
 const settled: [(Str, Str)] = [("ems", "Z: *A=1"), ("fire", "Z: *A=1"), ("sheriff", "Z: *A=1")]
 
-test "the edit is refused, even if most agencies have made it" {
+test "a change of zone is refused until every agency has made it, even if most have" {
   expect refused([("ems", "Y: *A"), ("fire", "Z: *A"), ("sheriff", "Z: *A b")], settled) == "ems"
   expect refused([("ems", "Y: *A"), ("fire", "Y: *A"), ("sheriff", "Z: *A")], settled) == "ems fire"
 }
@@ -61,7 +61,7 @@ test "edits that only fit together are let in, whatever else is refused" {
   expect refused(agencies, previous) == "parks"
 }
 
-test "nor are they held up by an edit that's only refused because of another's mistake" {
+test "edits that only fit together aren't held up by one that's refused for another's mistake" {
   previous = [
     ("fire", "Z: *A=1"),
     ("parks", "Z: *C=1 *D=2"),
@@ -83,12 +83,12 @@ fn refused_beside_a_pair(agencies: [(Str, Str)], previous: [(Str, Str)]) -> Text
   )
 }
 
-test "nor by two other edits that disagree with each other" {
+test "edits that only fit together aren't held up by two others that disagree with each other" {
   previous = [("parks", "Z: *D=2"), ("roads", "Z: *D=2")]
   expect refused_beside_a_pair([("parks", "Y: *D"), ("roads", "X: *D")], previous) == "parks roads"
 }
 
-test "nor do they bring along a typo, and make it the standard" {
+test "edits that only fit together don't bring along a typo, and make it the standard" {
   previous = [("jail", "Y: j=1"), ("parks", "Z: *C=1"), ("roads", "Y: r=1")]
   agencies = [("jail", "Y: *N"), ("parks", "Z: *C X: *N"), ("roads", "Y: *N")]
   expect refused(agencies, previous) == "parks"
@@ -96,7 +96,7 @@ test "nor do they bring along a typo, and make it the standard" {
 }
 
 // Each agency has some of D and E in zone Z, and now lists some of D, E and N, in Z or elsewhere.
-test "the pair are let in whatever the others do, and change nothing for them" (seed: u32) {
+test "two edits that fit together get in whatever the others do, and affect none" (seed: u32) {
   var rng = random.new(seed), agencies = List<(Text, Text)>(), previous = List<(Text, Text)>()
   for agency in ["ems", "jail", "parks", "roads", "water"] {
     kept = ["*D=2", "*E=3"].filter(_ => rng.below(2) == 0)
@@ -143,7 +143,7 @@ test "a fixed talkgroup moves once every template that fixes it has been edited"
   expect refused(moved + [("parks", "Z: *A@1")], settled) == "parks"
 }
 
-test "nor is that held up by two other edits that fix a talkgroup differently" {
+test "moving a fixed talkgroup isn't held up by two edits that fix another differently" {
   previous = settled + [("jail", "Z: *D=2"), ("parks", "Z: *D=2")]
   moved = [("ems", "Z: *A@6"), ("fire", "Z: *A@6"), ("sheriff", "Z: *A@6")]
   expect refused(moved + [("jail", "Z: *D@3"), ("parks", "Z: *D@4")], previous) == "jail parks"

@@ -52,7 +52,7 @@ test "two channels at one position are both named, whichever agency came last" {
     == `"A" is fixed at 16 by fire, and "x" is fixed at 16 here, but this template has both in zone "Z"`
 }
 
-test "so is a third agency that carries both" {
+test "two talkgroups fixed at one position are named with the agency that carries both" {
   expect reason_for("parks", [("ems", "Z: *A@4"), ("fire", "Z: *A *B"), ("parks", "Z: *B@4")])
     == `"A" is fixed at 4 by ems, and "B" is fixed at 4 here, but fire has both in zone "Z"`
   expect reason_for("parks", [("ems", "Z: *A@4"), ("fire", "Z: *B@4"), ("parks", "Z: *A *B")])
