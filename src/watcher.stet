@@ -2,11 +2,9 @@
 import file_watch { TreeWatch }
 import io
 import logging
-import system
 import tasks
-import unix
 import ./rebuild { Folders }
-import ./template_folder
+import ./relevance { Event, Snapshot }
 
 // A save is often several steps, such as a rename and then a write, so a rebuild waits for a pause.
 const pause = 200ms
@@ -46,41 +44,19 @@ pub fn run(folders: Folders) {
   }
 }
 
-// All that a rebuild depends on. The report only names the files that aren't templates.
-data Listing { templates: List<io.Entry> = [], other_names: Set<Text> = Set() }
-
 type Watcher {
   path: Path,
   folder: io.Stat,
   watch: TreeWatch,
-  last_seen: Listing,
-  unclosed: Set<Text> = Set(),
+  last_seen: Snapshot,
+  unclosed: Set<Text> = Set(),  // the templates that may still be open for writing
   has_ended: Bool = false,
-}
-
-fn is_skipped(name: [u8], is_folder: Bool) -> Bool {
-  is_folder or template_folder.is_temporary(system.decode_file_name(name))
 }
 
 fn Watcher.new(path: Path) -> Watcher {
   folder = io.stat(path) else fail io.error(path, :missing)
-  watch = file_watch.watch_tree_filtered(path, [], is_skipped)
-  Watcher { path, folder, watch, last_seen: Listing.of(path) else Listing {} }
-}
-
-// Returns none if the folder can't be read, which is for a rebuild to report.
-fn Listing.of(path: Path) -> Listing? {
-  entries = io.list(path) catch _ { return none }
-  var listing = Listing {}
-  for entry in entries {
-    if template_folder.agency_of(entry.name) is not none {
-      listing.templates.push(entry)
-    } else if not template_folder.is_temporary(entry.name) {
-      listing.other_names.add(entry.name)
-    }
-  }
-
-  listing
+  watch = file_watch.watch_tree_filtered(path, [], relevance.is_unwatched)
+  Watcher { path, folder, watch, last_seen: Snapshot.of(path) else Snapshot.empty() }
 }
 
 fn Watcher.rebuild_until_replaced(edit self, folders: Folders) {
@@ -98,65 +74,59 @@ fn Watcher.is_over(self) -> Bool {
 fn Watcher.wait_for_change(edit self, limit: Duration) {
   start = Clock.monotonic()
   while Clock.monotonic() - start < limit and not @is_over() {
-    if @sees_change(folder_check_interval) { return }
+    if @wait_and_catch_up(folder_check_interval) is :changed { return }
   }
 }
 
 fn Watcher.wait_for_pause(edit self) {
   start = Clock.monotonic()
   while Clock.monotonic() - start < longest_delay and not @is_over() {
-    if not @sees_change(if @unclosed.is_empty() { pause } else { pause_for_close }) { break }
+    needed = if @unclosed.is_empty() { pause } else { pause_for_close }
+    if @wait_and_catch_up(needed) is :quiet { break }
   }
 
   @unclosed.clear()
 }
 
-fn Watcher.sees_change(edit self, limit: Duration) -> Bool {
-  reported = tasks.limit_waits(limit, () => @next_that_matter())
-  now = Listing.of(@path) else @last_seen
-  before = replace(edit @last_seen, now)
-  if reported is some(changes) {
-    for change in changes { @note(change) }
-    return true
+type Activity = changed | quiet
+
+// Waits until the watch reports an event or the limit is reached, and then brings the watcher's
+// state up to date with the folder.
+fn Watcher.wait_and_catch_up(edit self, limit: Duration) -> Activity {
+  events = tasks.limit_waits(limit, () => @wait_for_events())
+  before = @renew_snapshot()
+  if events.is_empty() {
+    // If a write isn't reported, its close won't be either.
+    @unclosed.extend(@last_seen.templates_changed_since(before))
+    return if @last_seen == before { :quiet } else { :changed }
   }
 
-  // If a write isn't reported, its close won't be either.
-  for entry in @last_seen.templates {
-    if not before.templates.has(entry) { @unclosed.add(entry.name) }
-  }
-
-  @last_seen != before
+  for event in events { @record(event) }
+  :changed
 }
 
-// Returns none if the wait is cut short.
-fn Watcher.next_that_matter(edit self) -> List<unix.Change>? {
+// Returns no events if the wait is cut short.
+fn Watcher.wait_for_events(edit self) -> List<Event> {
   while not tasks.is_canceled() {
-    changes = try @watch.next_skipping(is_skipped)
-    if changes.any(change => @matters(change)) { return changes }
+    changes = @watch.next_skipping(relevance.is_unwatched) else break
+    events = changes.filter_map(change => @last_seen.event_of(change))
+    if not events.is_empty() { return events }
   }
 
-  none
+  []
 }
 
-// What's in a file that isn't a template doesn't matter, and it may be this program's own log.
-fn Watcher.matters(self, change: unix.Change) -> Bool {
-  name = system.decode_file_name(change.name)
-  if name.is_empty() or template_folder.agency_of(name) is not none { return true }
-  match change.kind {
-    :written | :closed_after_write | :metadata_changed => false
-    :moved_here => not @last_seen.other_names.has(name)  // Otherwise it was only saved again.
-    :created | :removed | :moved_away | :watch_ended | :events_lost | :unreadable => true
-  }
+// Returns the snapshot that it replaced.
+fn Watcher.renew_snapshot(edit self) -> Snapshot {
+  now = Snapshot.of(@path) else @last_seen
+  replace(edit @last_seen, now)
 }
 
-// Every rebuild reads the whole folder, so it doesn't matter which files changed, or if events were
-// lost.
-fn Watcher.note(edit self, change: unix.Change) {
-  name = system.decode_file_name(change.name)
-  match change.kind {
-    :written => if template_folder.agency_of(name) is not none { @unclosed.add(name) }
-    :closed_after_write | :moved_here | :moved_away | :removed => @unclosed.swap_remove(name)
+fn Watcher.record(edit self, event: Event) {
+  match event {
+    :template_written(file_name) => @unclosed.add(file_name)
+    :template_closed(file_name) => @unclosed.swap_remove(file_name)
     :watch_ended => @has_ended = true
-    :created | :metadata_changed | :events_lost | :unreadable => {}
+    :other => {}
   }
 }
