@@ -58,8 +58,17 @@ pub fn decide(all_templates: Map<Text, Template>, previous: County) -> Decision 
   Decision { positions }
 }
 
-// Starts from the templates that haven't changed, so that an edit can't push one of them out. Then
-// come the edits that fit together, and then each of the rest has a turn.
+// Starts from the templates that haven't changed, so that an edit can't push one of them out.
+//
+// Some edits only fit together, as when every agency renames a zone. Each round has two ways to let
+// those in, and each finds groups that the other misses:
+//
+// 1. `fitting_edits` starts from all the edits and drops those that lose a conflict. But it can
+//    pick winners from two rival groups, each of which needs a loser's edit, and so end up with
+//    none.
+// 2. `admit` starts from one edit and adds those whose old layouts are in its way. But it adds them
+//    whether or not they'd lose a conflict, so it can be held up by one or let in its typo. That's
+//    why it goes second. It also lets in new agencies, and finds the obstacle for each refusal.
 fn admit_in_turn(all_templates: Map<Text, Template>, previous: County) -> Decision {
   claim result.is_sound(all_templates, previous)
   claim result.is_fair(all_templates, previous, has_given_up())
@@ -163,7 +172,8 @@ fn try_to_place(
 }
 
 // Returns those of the edited agencies whose edits might fit, if the others' layouts were out of
-// the way. Any other edit will be refused, and would take down those that it was tried with.
+// the way. Both ways of forming a group choose from these. Any other edit will be refused, and
+// would take down those that it was tried with.
 fn possible_partners(
   edited: [Text],
   all_templates: Map<Text, Template>,
@@ -269,9 +279,8 @@ fn count_opponents(wishes: [Wish], by_key: Map<Str, List<Wish>>) -> Size {
 
 // Returns the accepted agencies with this one added, and their positions.
 //
-// Some edits only work together, as when every agency renames a zone. So while old layouts are in
-// the way, this also takes their agencies' new templates, if they're among `partners`. If that
-// doesn't help, it fails with what stops this agency alone.
+// While old layouts are in the way, this also takes their agencies' new templates, if they're among
+// `partners`. If that doesn't help, it fails with what stops this agency alone.
 fn admit(
   agency: Str,
   all_templates: Map<Text, Template>,

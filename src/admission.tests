@@ -95,6 +95,20 @@ test "edits that only fit together don't bring along a typo, and make it the sta
   expect refused_beside_a_pair(agencies, previous) == "parks"
 }
 
+// Ems and parks move A, and fire and the sheriff move B. But ems and the sheriff disagree about M,
+// and fire and parks about N, so picking winners in turn takes one from each pair.
+test "of two pairs of edits that conflict crosswise, the first is let in" {
+  previous = [("ems", "Z: *A=1"), ("fire", "Z: *B=1"), ("parks", "Z: *A=1"), ("sheriff", "Z: *B=1")]
+  agencies = [
+    ("ems", "Y: *A *M"),
+    ("fire", "Y: *B *N"),
+    ("parks", "Y: *A X: *N"),
+    ("sheriff", "Y: *B X: *M"),
+  ]
+
+  expect refused(agencies, previous) == "fire sheriff"
+}
+
 // Each agency has some of D and E in zone Z, and now lists some of D, E and N, in Z or elsewhere.
 test "two edits that fit together get in whatever the others do, and affect none" (seed: u32) {
   var rng = random.new(seed), agencies = List<(Text, Text)>(), previous = List<(Text, Text)>()
