@@ -7,6 +7,7 @@ import ./layouts { County, Layout }
 import ./placement { Obstacle }
 import ./rules { Lineup }
 import ./templates { Template }
+import ./ranking
 
 // The positions suit every template that isn't refused, and every other agency's previous layout.
 pub data Decision { positions: Positions, refusals: Map<Text, Obstacle> = Map() }
@@ -74,7 +75,7 @@ fn admit_in_turn(all_templates: Map<Text, Template>, previous: County) -> Decisi
   claim result.is_fair(all_templates, previous, has_given_up())
 
   unchanged = unchanged_agencies(all_templates, previous)
-  turns = order_of_turns(all_templates, previous)
+  turns = ranking.order_of_turns(all_templates, previous)
   var accepted = copy unchanged, positions = previous.shared_positions()
   proof unchanged_fit(lineup_of(all_templates, accepted, previous), positions)
   var partners = turns.filter(agency => previous.layouts.has(agency))
@@ -225,56 +226,6 @@ fn fitting_edits(
       left.filter(agency => lasting.has(agency) or not winners.has(agency))
     }
   }
-}
-
-// A channel as one template lists it.
-data Wish { agency: Str, channel: read Channel, fixed_at: Position? }
-
-fn wishes_of(agency: Str, template: Template) -> List<Wish> {
-  var wishes = List<Wish>()
-  for channel in template.channels {
-    wishes.push(Wish { agency, channel, fixed_at: template.fixed.get(channel.key) })
-  }
-
-  wishes
-}
-
-// Both are for the same key.
-fn Wish.conflicts_with(self, other: Wish) -> Bool {
-  are_both_fixed = @fixed_at is not none and other.fixed_at is not none
-  @channel.conflicts_with(other.channel)
-    or (@channel.is_shared and are_both_fixed and @fixed_at != other.fixed_at)
-}
-
-// Agencies that have a layout go first. Then come those that conflict with the fewest others, so
-// that one template's typo doesn't become the standard for the rest.
-fn order_of_turns(all_templates: Map<Text, Template>, previous: County) -> List<Text> {
-  claim every agency: Text { result.has(agency) == all_templates.has(agency) }
-
-  var by_key = Map<Str, List<Wish>>()
-  for agency, template in all_templates {
-    for wish in wishes_of(agency, template) {
-      by_key.get_or_insert(wish.channel.key, []).push(wish)
-    }
-  }
-
-  ranks = all_templates.map((agency, template) => {
-    (not previous.layouts.has(agency), count_opponents(wishes_of(agency, template), by_key), agency)
-  })
-
-  ranks.sorted().map(rank => rank.2)
-}
-
-// An agency counts once, however many of the wishes it conflicts with.
-fn count_opponents(wishes: [Wish], by_key: Map<Str, List<Wish>>) -> Size {
-  var opponents = Set<Str>()
-  for wish in wishes {
-    for other in by_key[wish.channel.key] {
-      if wish.conflicts_with(other) { opponents.add(other.agency) }
-    }
-  }
-
-  opponents.size
 }
 
 // Returns the accepted agencies with this one added, and their positions.
