@@ -19,37 +19,28 @@ spec fn carries(slots: [Slot], listed: [Channel]) -> Bool {
 
 // `all_templates` has only the templates that could be read.
 pub fn plan(all_templates: Map<Text, Template>, previous: County) -> Plan {
-  claim every agency, template in all_templates {
-    result.refusals.has(agency)
-      or (result.county.layouts.get(agency) is some(layout)
-        and carries(layout.slots, template.channels))
-  }
-
   claim every agency: Text {
     result.used.has(agency) == (all_templates.has(agency) and not result.refusals.has(agency))
   }
 
+  // Rule 3: unless a template is refused, its layout has just its channels. It will also count as
+  // unchanged next time, which includes that each fixed channel is at its position.
+  claim every agency, template in all_templates {
+    result.refusals.has(agency)
+      or (result.county.layouts.get(agency) is some(layout)
+        and carries(layout.slots, template.channels)
+        and rules.is_unchanged(template, layout))
+  }
+
+  // Rule 3: otherwise the previous layout is left as it was.
   claim every agency: Text {
     if result.refusals.has(agency) or not all_templates.has(agency) {
       result.county.layouts.get(agency) == previous.layouts.get(agency)
     }
   }
 
-  // Rule 3: a channel that a template fixes is at that position, unless the template is refused.
-  claim every agency, template in all_templates {
-    result.refusals.has(agency)
-      or (result.county.layouts.get(agency) is some(layout)
-        and rules.are_as_fixed(layout.slots, template))
-  }
-
-  // Rule 8: a template that's used will count as unchanged next time. And whatever the others say,
-  // a channel that's already where its template fixes it stays there, even if that one is refused.
-  claim every agency, template in all_templates {
-    result.refusals.has(agency)
-      or (result.county.layouts.get(agency) is some(layout)
-        and rules.is_unchanged(template, layout))
-  }
-
+  // Rule 8: whatever the others say, a channel that's already where its template fixes it stays
+  // there, even if that template is refused.
   claim every agency, template in all_templates {
     if previous.layouts.get(agency) is some(before)
         and result.county.layouts.get(agency) is some(after) {
