@@ -6,6 +6,9 @@ part proofs/knob_search
 
 import ./channels { Position, positions_per_zone }
 
+// The size of an array that's indexed by position. Its item 0 is unused.
+const position_array_size = positions_per_zone + 1
+
 pub data Talkgroup {
   // Where it is now, or for a new talkgroup, where a template lists it.
   wanted: Position,
@@ -14,8 +17,8 @@ pub data Talkgroup {
   is_held: Bool,
   // The indexes of the other talkgroups that some radio carries along with this one.
   neighbors: List<Size>,
-  // The positions that it can't have, wherever the others are. 0 is unused.
-  is_barred: [Bool; 17] = [false; 17],
+  // The positions that it can't have, wherever the others are.
+  is_barred: [Bool; position_array_size] = [false; position_array_size],
 }
 
 pub type NoPositions = impossible | gave_up
@@ -86,10 +89,10 @@ pub fn find(talkgroups: [Talkgroup], edit patience: Size) -> List<Position> {
   search.nodes.map(node => node.position else panic("the search placed every talkgroup"))
 }
 
-// The search's state for one talkgroup. Its arrays are indexed by position, so 0 is unused.
+// The search's state for one talkgroup.
 data Node {
   position: Position? = none,
-  neighbors_at: [Int; 17] = [0; 17],
+  neighbors_at: [Int; position_array_size] = [0; position_array_size],
   free_positions: Int = positions_per_zone,
   unplaced_neighbors: Int,
 }
@@ -239,7 +242,7 @@ fn Search.choices(self, index: Size) -> List<Position> {
     result.has(position) == is_open(@talkgroups, @placed(), index, position)
   }
 
-  var is_taken = [false; 17], is_wanted = [false; 17]
+  var is_taken = [false; position_array_size], is_wanted = [false; position_array_size]
   for other, node in @nodes {
     if node.position is some(position) { is_taken[position] = true }
     is_wanted[@talkgroups[other].wanted] = true

@@ -68,7 +68,7 @@ fn update(templates: Path, only: Text?, output: OutputFolder) -> Outcome {
   // What's published is the plan for the templates and layouts that were just read.
   claim before OutputFolder.publish(_, was, next, _, _) {
     last OutputFolder.load(_) returned loaded
-      and last template_folder.read_all(_, _) returned found
+      and last template_folder.load(_, _) returned found
       and last planner.plan(given, before_plan) returned made
       and identical((given, before_plan), (found.templates, loaded.county))
       and identical((was, next), (loaded, made.county))
@@ -87,7 +87,7 @@ fn update(templates: Path, only: Text?, output: OutputFolder) -> Outcome {
 
   // Rule 3: the report that's saved is written from all the templates that weren't used.
   claim if succeeds {
-    last template_folder.read_all(_, _) returned found
+    last template_folder.load(_, _) returned found
       and last planner.plan(_, _) returned made
       and last report.write(_, _, listed) returned text
       and report_file.save(_, text) returned _
@@ -97,7 +97,7 @@ fn update(templates: Path, only: Text?, output: OutputFolder) -> Outcome {
   }
 
   previous = output.load()
-  contents = template_folder.read_all(templates, only)
+  contents = template_folder.load(templates, only)
   plan = planner.plan(contents.templates, previous.county)
   changed = output.publish(previous, plan.county, plan.used, agency => {
     logging.info("layout written", [("agency", "{agency}")])

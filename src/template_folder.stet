@@ -53,7 +53,7 @@ pub data NoSuchTemplate {}
 
 // Reads every template, or else just the one that `only` names. Fails only if that one isn't there,
 // or the folder itself can't be read.
-pub fn read_all(path: Path, only: Text? = none) -> Contents {
+pub fn load(path: Path, only: Text? = none) -> Contents {
   // However large a file is, no more than a million bytes of it are taken in.
   claim before io.Folder.read(_, _, limit) { limit <= 1_000_000 }
   claim never uses files except [

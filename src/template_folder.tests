@@ -11,14 +11,14 @@ test "editors' files are passed over, and other files are listed" {
     Fs.write_file("in/{name}", valid)
   }
 
-  contents = read_all("in")
+  contents = load("in")
   expect contents.templates.keys() == ["fire"] and contents.problems.is_empty()
   expect contents.other_files == ["ems.TXT", "old"]
 }
 
 test "an agency's name can start with a number sign" {
   Fs.write_file("in/#5 Fire.txt", valid)
-  expect read_all("in").templates.keys() == ["#5 Fire", "fire"]
+  expect load("in").templates.keys() == ["#5 Fire", "fire"]
 }
 
 test "a file that can't be used is that agency's problem alone" {
@@ -29,7 +29,7 @@ test "a file that can't be used is that agency's problem alone" {
   io.make_folders("in/folder.txt")
   file_details.make_symlink("fire.txt", "in/link.txt")
 
-  contents = read_all("in")
+  contents = load("in")
   expect contents.templates.keys() == ["fire"]
   expect contents.problems == Map.of_pairs([
     ("binary", Problem.unreadable(:not_utf8)),
@@ -42,15 +42,15 @@ test "a file that can't be used is that agency's problem alone" {
 
 test "a template isn't used until its writer has closed it" {
   file = io.open_to_write("in/fire.txt")
-  expect read_all("in").problems.get("fire") == :being_written
+  expect load("in").problems.get("fire") == :being_written
   file.close()
-  expect read_all("in").templates.has("fire")
+  expect load("in").templates.has("fire")
 }
 
 test "a file that's too large is refused for that, whatever else is wrong, and isn't retried" {
   Fs.write_file("in/dump.txt", List.filled(1_000_001, u8(0xff)))
   _writer = io.open_to_write("in/dump.txt")
-  contents = read_all("in")
+  contents = load("in")
   expect contents.templates.keys() == ["fire"]
   expect contents.problems["dump"] == :too_large and not contents.problems["dump"].may_pass()
 }
@@ -61,12 +61,12 @@ test "if one agency's template is asked for, the others are only named" {
   }
 
   Fs.write_file("in/empty.txt", "")
-  contents = read_all("in", "fire")
+  contents = load("in", "fire")
   expect contents.templates.keys() == ["fire"] and contents.problems.is_empty()
   expect contents.unread == Set.of(["Fire", "empty", "fire.txt"])
   expect contents.other_files == ["notes"]
 }
 
 test "a missing folder isn't taken for an empty one" {
-  expect read_all("elsewhere") fails io.Error { reason: :missing, .. }
+  expect load("elsewhere") fails io.Error { reason: :missing, .. }
 }
