@@ -27,9 +27,9 @@ None.
 ## Other rules
 Names
 - A name alone doesn't make a talkgroup shared, so two agencies may each have their own "Dispatch".
-- README.md says which channel names match. Their invisible marks are ignored too, apart from the
-  few that are refused as control characters. A dash is any that Unicode calls one, including a
-  minus sign, and a digit can be in any script.
+- When channel names are matched, invisible marks are ignored, unless they're refused as control
+  characters. A dash is any that Unicode calls one, including a minus sign, and a digit can be in
+  any script.
 - A shared talkgroup's zone has to have exactly the same characters in every template, apart from
   the width of its spaces. Within a template, a zone that differs from another only in case or
   invisible marks is a repeat.
@@ -40,8 +40,7 @@ Names
 - Any of Unicode's line breaks ends a line of a template, even a bare carriage return.
 
 Positions
-- The program never moves a channel to another zone. So a zone with 17 channels is unfittable, and
-  so is a template that puts a shared talkgroup in another zone than the other agencies do.
+- The program never moves a channel to another zone to make a template fit.
 - A new shared talkgroup goes where the first template by name lists it, unless another shared
   talkgroup has that position, or a fixed position rules it out. Fixed lines count in that list.
   Reordering a template doesn't move it afterward, and nor does taking its `at` off. Its position is
@@ -53,10 +52,6 @@ Positions
 - If shared talkgroups have to move, those that most agencies carry are the first to be kept in
   place, and those that come from another zone are the last. One that's in a layout that was left in
   place never moves, even for a template that fixes it elsewhere.
-- The search of a zone gives up after 20,000 dead ends, which can only happen if the zone has more
-  than sixteen shared talkgroups across the county, or has fixed positions. It then moves talkgroups
-  that might have stayed, or else reports the template as unfittable because the search took too
-  long.
 
 Conflicts
 - Unchanged templates win, then agencies that have a layout, then those that conflict with the
@@ -65,8 +60,8 @@ Conflicts
 - A template is unchanged if it lists its layout's channels, and each one that it fixes is already
   at that position.
 - To move a shared talkgroup to another zone, or to start or stop sharing one, edit every template
-  that has it. To move a fixed one, edit every template that fixes it. The edited ones are
-  unfittable until the last is saved, and then all change at once.
+  that has it. As when a fixed one is moved, the edited ones are unfittable until the last is saved,
+  and then all change at once.
 - If a fixed position clashes directly with another, or with a layout left in place, that's the
   reason that the report gives, whatever else stops the template from fitting. It gives one clash.
   One with the layout of an agency that lost a conflict too comes last, since the two may only be
@@ -75,17 +70,15 @@ Conflicts
   talkgroups at one position, the reason names that pair and those layouts, whatever else is wrong.
   Here too, the layouts of agencies that lost a conflict come last.
 - Edits that only fit together are let in together, and aren't held up by a conflict that they're no
-  part of. Where they do conflict with other edits, not every combination is tried.
+  part of.
 
 One agency, with `--only`
 - The other templates aren't read, and every other layout counts as one that was left in place. So a
   reason names those layouts, and not what their templates fix.
-- AGENCY has to match in case too, and an editor's file is no template. A link or a folder named
-  AGENCY.txt is unfittable, as usual, and a layout with no template can't be rebuilt.
-- A template that's removed while the rebuild waits for another to end is no such template either.
-- The report still lists layouts that have no template, and files that were ignored. The log's count
-  of layouts is still the county's.
-- Another agency's layout that can't be read, or that disagrees, still fails the rebuild.
+- An editor's file counts as no such template, and so does one that's removed while the rebuild
+  waits for another to end. A link or a folder named AGENCY.txt is unfittable.
+- The report lists all the layouts that have no template, and the files that were ignored. The log's
+  count of layouts is the county's.
 
 Files
 - When a template is removed, its layout stays and still holds its shared talkgroups in place, since
@@ -94,20 +87,18 @@ Files
   names that don't end in .txt are listed in the report. Subfolders aren't read, and a template
   that's a symbolic link is unfittable.
 - Writing to a file that isn't a template, or saving over it, neither starts a rebuild nor delays
-  one. Adding, renaming or removing such a file starts one, to update the report's list.
+  one. Adding, renaming or removing such a file or a subfolder starts one, to update the report.
 - A rebuild waits for 200 ms without changes, or 10 s while a template that was written to is still
-  open, and for about 30 s at most. A template that's still open then is unfittable for now. Linux
-  tells that only to the file's owner or root, so another user's is read as it stands, and again
-  when it's closed.
+  open, and for about 30 s at most. A template that's still open then is unfittable for now.
 - Linux doesn't report an edit that's made by another machine on a network mount, or through a hard
   link. It's found within 2 s of the file's size or time changing, and then waits the same 10 s.
 - A rebuild that fails, even by a bug in the program, says so in the report and is tried again every
   30 s. If the disk is too full even for that, the report is removed.
 - A folder of templates that goes away or is replaced is watched again within a few seconds of
   coming back. Meanwhile, only the log says so.
-- A layout that can't be read, or that was edited to disagree with another, stops every rebuild
-  until it's mended or removed. The report and the log name it, or each side of the disagreement.
-  The output folder isn't watched, so touch a template to rebuild at once.
+- A damaged layout stops even a rebuild of another agency with `--only`. If layouts disagree, the
+  report and the log name each side. The output folder isn't watched, so after mending one, touch a
+  template to rebuild at once.
 - layouts/ is replaced as a whole, so don't make it a link, and set permissions on the output folder
   and not on it. On a disk that can't swap two folders, such as NFS, it's missing for a moment, or
   after a crash until the next rebuild.
