@@ -5,9 +5,9 @@ import ./channels { Channel, Position, Positions }
 import ./knob_search { has_given_up }
 import ./layouts { County, Layout }
 import ./placement { Obstacle }
+import ./ranking
 import ./rules { Lineup }
 import ./templates { Template }
-import ./ranking
 
 // The positions suit every template that isn't refused, and every other agency's previous layout.
 pub data Decision { positions: Positions, refusals: Map<Text, Obstacle> = Map() }

@@ -7,7 +7,7 @@
 //     .layouts-manifest   what a rebuild read and wrote, from just before the swap until it's tidied
 //
 // A talkgroup that moves has to move in every file at once, so layouts/ is replaced as a whole. The
-// last three only outlast a rebuild that's interrupted, and the next one recovers from them.
+// hidden ones only outlast a rebuild that's interrupted, and the next one recovers from them.
 import file_details
 import io
 import unix
